@@ -38,6 +38,11 @@ pub fn plots(side: Side) -> List<Plot> {
   found
 }
 
+// Returns whether two plots share a side.
+pub fn are_adjacent(a: Plot, b: Plot) -> Bool {
+  (row_of(a) - row_of(b)).abs() + (column_of(a) - column_of(b)).abs() == 1
+}
+
 pub fn column_name(column: Int) -> Text { "ABCDEFGH"[column..column + 1] }
 
 pub fn plot_name(plot: Plot) -> Text { "{column_name(column_of(plot))}{row_of(plot) + 1}" }
