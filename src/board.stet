@@ -2,6 +2,7 @@
 import extra/tui { Frame, Style }
 import ./app { App }
 import ./grid { Direction, Line, Plot, Side }
+import ./survey { Pass }
 
 // A plot is three cells wide and one high, and has a bank on each side.
 const plot_width = 4
@@ -14,7 +15,9 @@ const margin_height = 1
 pub const width = grid.max_side * plot_width + 1 + 2 * margin_width
 
 const bank_style = Style { color: :numbered(65) }
-const aim_style = Style { color: :cyan, bold: true }
+pub const aim_style = Style { color: :cyan, bold: true }
+
+const crossed_tracks = "\u{2573}"
 
 pub table track(direction: Direction) -> Str {
   :row     => "─"
@@ -50,9 +53,12 @@ fn crossings(plot: Plot, direction: Direction) -> [Point; 2] {
 }
 
 pub fn draw(edit frame: Frame, state: App) {
-  draw_banks(edit frame, state.side)
+  passes = state.game.survey.passes
+  draw_banks(edit frame, state.side())
+  draw_flown_diagonals(edit frame, passes)
   draw_track(edit frame, state.aimed_line(), aim_style)
-  for plot in grid.plots(state.side) { draw_plot(edit frame, state, plot) }
+  for pass in passes { draw_total(edit frame, state, pass) }
+  for plot in grid.plots(state.side()) { draw_plot(edit frame, state, plot) }
 }
 
 fn draw_banks(edit frame: Frame, side: Side) {
@@ -83,7 +89,52 @@ fn draw_track(edit frame: Frame, line: Line, style: Style) {
   }
 }
 
+// A diagonal's total is hard to trace by eye, so its track stays on the banks.
+fn draw_flown_diagonals(edit frame: Frame, passes: [Pass]) {
+  var tracks = Map<Point, Direction>()
+  for pass in passes {
+    direction = pass.line.direction
+    if direction is :row | :column { continue }
+    for plot in pass.line.plots {
+      for point in crossings(plot, direction) {
+        is_crossed = tracks.get_or_insert(point, direction) != direction
+        frame.put(
+          point.x,
+          point.y,
+          if is_crossed { crossed_tracks } else { track(direction) },
+          Style {},
+        )
+      }
+    }
+  }
+}
+
+// Returns where the middle of a line's total goes. Falling diagonals use the top and bottom edges
+// and rising ones the left and right, so no two totals ever want the same place.
+fn total_position(side: Side, line: Line) -> Point {
+  first = line.plots[0]
+  [first_in, first_out] = crossings(first, line.direction)
+  [last_in, last_out] = crossings(line.plots[line.plots.size - 1], line.direction)
+  match line.direction {
+    :row => Point { ..last_out, x: last_out.x + 2 }
+    :column => Point { ..last_out, y: last_out.y + 1 }
+    :falling => if grid.row_of(first) == 0 { first_in } else { last_out }
+    :rising if grid.column_of(first) == side - 1 => Point { ..first_out, x: first_out.x + 3 }
+    :rising => Point { ..last_in, x: last_in.x - 2 }
+  }
+}
+
+fn draw_total(edit frame: Frame, state: App, pass: Pass) {
+  Point { x, y } = total_position(state.side(), pass.line)
+  lead = if pass.line.direction is :row | :column { " " } else { track(pass.line.direction) }
+  frame.put(x - 1, y, "{lead}{pass.total} ", Style { color: :yellow, bold: true })
+}
+
 fn draw_plot(edit frame: Frame, state: App, plot: Plot) {
   Point { x, y } = center(plot)
-  frame.put(x - 1, y, if plot == state.cursor { "[ ]" } else { "   " }, aim_style)
+  if state.game.survey.ditches.has(plot) { frame.put(x, y, "◆", Style { color: :yellow }) }
+  if plot == state.cursor {
+    frame.put(x - 1, y, "[", aim_style)
+    frame.put(x + 1, y, "]", aim_style)
+  }
 }

@@ -3,10 +3,13 @@
 // Plays Passes Over the Paddy on the terminal.
 import cli
 import io
+import random
 import screen_io { ScreenIo }
 import terminal
 import extra/term_ui as ui
 import ./app { App }
+import ./field
+import ./game { Game }
 import ./view
 
 // Find the dry plots in a rice field, with a drone that only counts them.
@@ -30,7 +33,8 @@ fn run_on_screen(edit app: App) -> ui.Ending {
 
 fn main() -> u8 {
   _ = cli.read<Options>("paddy") catch e { return cli.report(e) }
-  var app = App {}
+  var rng = random.new(Random.below(1_000_000))
+  var app = App { game: Game.new(field.grow(6, 2, 12, edit rng), 12) }
   ending = run_on_screen(edit app) catch e {
     return io.report(1, "paddy: can't use the terminal: {e}")
   }

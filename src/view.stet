@@ -1,15 +1,21 @@
 // What the screen shows, and what each key does.
 import extra/term_ui as ui
-import extra/tui { Key, Style }
+import extra/tui { Key, Run, Style }
 import ./app { App }
 import ./board
+import ./game { Game }
+import ./grid { Direction }
 
 // This runs again after every key or timer, so the state may change only inside a handler.
 pub fn show(edit state: App) {
   ui.label(" Passes Over the Paddy", style: Style { color: :green, bold: true })
   ui.row(height: :fill, gap: 1, padding: (0, 1), () => {
     ui.canvas(width: :fixed(board.width), (edit frame) => board.draw(edit frame, state))
-    ui.text("Aimed along {state.aimed_line().name()}")
+    ui.column(width: :fill, gap: 1, () => {
+      battery(state.game)
+      lines_at_cursor(state)
+      ui.text(state.message)
+    })
   })
 
   ui.on_event(event => {
@@ -17,6 +23,34 @@ pub fn show(edit state: App) {
     press(edit state, key)
     true
   })
+}
+
+fn battery(round: Game) {
+  left = round.charges_left()
+  ui.column(() => {
+    ui.label("Battery: {left} of {round.allowance} passes left")
+    ui.styled_text([
+      Run { text: "■".repeat(left), style: Style { color: :green } },
+      Run { text: "·".repeat(round.allowance - left), style: Style { dim: true } },
+    ])
+  })
+}
+
+fn lines_at_cursor(state: App) {
+  ui.column(
+    () => for direction in Direction.all {
+      line = state.line_toward(direction)
+      is_aimed = direction == state.direction
+      name = "{if is_aimed { "▸" } else { " " }} {board.track(direction)} {line.name().pad_end(16)}"
+      reading = if state.game.survey.pass_along(line) is some(pass) {
+        "{pass.total}"
+      } else {
+        "not flown"
+      }
+
+      ui.label(name + reading, style: if is_aimed { board.aim_style } else { Style {} })
+    }
+  )
 }
 
 fn press(edit state: App, key: Key) {
@@ -30,6 +64,7 @@ fn press(edit state: App, key: Key) {
     :char('|') => state.direction = :column
     :char('\\') => state.direction = :falling
     :char('/') => state.direction = :rising
+    :enter => state.fly()
     :char('q') => ui.quit()
     else => {}
   }

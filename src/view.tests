@@ -1,9 +1,12 @@
 // A Session runs the view with no terminal.
+import ./helpers { field_of }
 
 const up = "\x1b[A"
 const down = "\x1b[B"
 const right = "\x1b[C"
 const left = "\x1b[D"
+
+fn small_app() -> App { App { game: Game.new(field_of("D#.. .#.. .##. ...D"), 6) } }
 
 // Types these keys, and returns the text that's then on the screen.
 fn type_keys(edit state: App, keys: Str) -> Text {
@@ -13,18 +16,25 @@ fn type_keys(edit state: App, keys: Str) -> Text {
 }
 
 fn screen_after(keys: Str) -> Text {
-  var state = App {}
+  var state = small_app()
   type_keys(edit state, keys)
 }
 
 test "the arrows move the cursor, which stops at the edges" {
-  expect screen_after("{down}{down}{up}").contains("row 2")
-  expect screen_after("{up}{left}|").contains("column A")
-  expect screen_after("{right.repeat(9)}|").contains("column F")
+  expect screen_after("{down}{down}{up}").contains("▸ ─ row 2")
+  expect screen_after("{up}{left}|").contains("▸ │ column A")
+  expect screen_after("{right.repeat(9)}|").contains("▸ │ column D")
 }
 
 test "Tab turns the drone, and each direction has a key of its own" {
-  expect screen_after("{down}\t\t").contains("diagonal A2-E6")
+  expect screen_after("{down}\t\t").contains("▸ \u{2572} diagonal A2-C4")
   expect screen_after("{down}\t\t\t") == screen_after("{down}/")
   expect screen_after("\t\t\t\t") == screen_after("\\-")
+}
+
+test "Enter flies the aimed line, until the battery is flat" {
+  screen = screen_after("\r")
+  expect screen.contains("Row 1 has 2 dry plots.") and screen.contains("5 of 6 passes left")
+  expect screen_after("\r\r").contains("You've flown this line already.")
+  expect screen_after("\r\t\r\t\r\t\r{down}\r\t\r{down}\r").contains("The battery is flat.")
 }

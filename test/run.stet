@@ -30,8 +30,8 @@ fn main() {
   terminal = Exec.stream(child, :input) else panic("it has no terminal")
   var screen = tui.Pane.new(80, 24, 0)
   wait_for(terminal, edit screen, "row 1")
-  terminal.add("\t".bytes)
-  wait_for(terminal, edit screen, "column A")
+  terminal.add("\t\r".bytes)
+  wait_for(terminal, edit screen, "Column A has")
   terminal.add("q".bytes)
 
   // Read to the end, since it can't end while the terminal's buffer is full.

@@ -1,0 +1,22 @@
+// All that a player has been told about a field. It holds nothing else, so code that's given only a
+// Survey can't peek.
+import ./field { Field }
+import ./grid { Line, Plot, Side }
+
+pub data Pass { line: Line, total: Size }
+
+pub data Survey { side: Side, ditches: List<Plot>, passes: List<Pass> = [] }
+
+// Returns what can be seen of a field before any pass is flown.
+pub fn Survey.of(paddy: Field) -> Survey { Survey { side: paddy.side, ditches: paddy.ditches } }
+
+pub fn Survey.pass_along(self, line: Line) -> read Pass? {
+  @passes.first_where(pass => pass.line == line)
+}
+
+// Returns whether this could be the field that was surveyed.
+pub spec fn Survey.fits(self, paddy: Field) -> Bool {
+  paddy.side == @side and paddy.ditches == @ditches and every pass in @passes {
+    pass.total == pass.line.plots.count(plot => paddy.dry.has(plot))
+  }
+}
