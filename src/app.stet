@@ -1,4 +1,5 @@
 // The state of the interface, and what the player can do to it.
+import ./chart { Soil }
 import ./game { Game }
 import ./grid { Direction, Line, Plot, Side }
 import ./words
@@ -36,4 +37,27 @@ pub fn App.fly(edit self) {
   }
 
   @message = words.report(@aimed_line(), total)
+}
+
+// Giving a plot the mark that it already has clears it.
+pub fn App.toggle(edit self, soil: Soil) {
+  @mark_cursor(if @game.marks.soil[@cursor] == soil { :unknown } else { soil })
+}
+
+pub fn App.cycle_mark(edit self) {
+  @mark_cursor(match @game.marks.soil[@cursor] {
+    :unknown => :dry
+    :dry => :wet
+    :wet => :unknown
+  })
+}
+
+pub fn App.mark_cursor(edit self, soil: Soil) {
+  if @game.survey.ditches.has(@cursor) { @message = words.ditch_is_dry }
+  @game.mark([@cursor], soil)
+}
+
+// Marks every blank plot on the aimed line.
+pub fn App.fill_line(edit self, soil: Soil) {
+  @game.mark(@game.marks.unknown_along(@aimed_line()), soil)
 }

@@ -1,6 +1,8 @@
 // Draws the field. Everything that's shown in color is also shown by a symbol.
 import extra/tui { Frame, Style }
 import ./app { App }
+import ./chart { Soil, Verdict }
+import ./game { Game }
 import ./grid { Direction, Line, Plot, Side }
 import ./survey { Pass }
 
@@ -24,6 +26,24 @@ pub table track(direction: Direction) -> Str {
   :column  => "│"
   :falling => "\u{2572}"
   :rising  => "\u{2571}"
+}
+
+pub data Look { symbol: Text, style: Style }
+
+const dry_style = Style { color: :black, background: :numbered(179) }
+const wet_style = Style { color: :numbered(117), background: :numbered(24) }
+pub const ditch_look = Look { symbol: "◆", style: Style { ..dry_style, color: :numbered(88) } }
+
+pub table mark_look(soil: Soil) -> Look {
+  :unknown => Look { symbol: " ", style: Style {} }
+  :dry     => Look { symbol: "x", style: dry_style }
+  :wet     => Look { symbol: "~", style: wet_style }
+}
+
+pub table verdict_look(verdict: Verdict) -> Look {
+  :agrees  => Look { symbol: "✓", style: Style { color: :green, bold: true } }
+  :short   => Look { symbol: " ", style: Style { color: :yellow, bold: true } }
+  :clashes => Look { symbol: "!", style: Style { color: :red, bold: true, reverse: true } }
 }
 
 // A cell of the screen.
@@ -127,14 +147,20 @@ fn total_position(side: Side, line: Line) -> Point {
 fn draw_total(edit frame: Frame, state: App, pass: Pass) {
   Point { x, y } = total_position(state.side(), pass.line)
   lead = if pass.line.direction is :row | :column { " " } else { track(pass.line.direction) }
-  frame.put(x - 1, y, "{lead}{pass.total} ", Style { color: :yellow, bold: true })
+  look = verdict_look(state.game.marks.verdict(pass))
+  frame.put(x - 1, y, "{lead}{pass.total}{look.symbol}", look.style)
 }
 
 fn draw_plot(edit frame: Frame, state: App, plot: Plot) {
   Point { x, y } = center(plot)
-  if state.game.survey.ditches.has(plot) { frame.put(x, y, "◆", Style { color: :yellow }) }
+  look = plot_look(state.game, plot)
   if plot == state.cursor {
-    frame.put(x - 1, y, "[", aim_style)
-    frame.put(x + 1, y, "]", aim_style)
+    frame.put(x - 1, y, "[{look.symbol}]", Style { color: :black, background: :cyan })
+  } else {
+    frame.put(x - 1, y, " {look.symbol} ", look.style)
   }
+}
+
+fn plot_look(round: Game, plot: Plot) -> Look {
+  if round.survey.ditches.has(plot) { ditch_look } else { mark_look(round.marks.soil[plot]) }
 }

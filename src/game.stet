@@ -1,4 +1,5 @@
 // One round of play. The true field is private to this module.
+import ./chart { Chart, Soil }
 import ./field { Field }
 import ./grid { Direction, Line, Plot }
 import ./survey { Pass, Survey }
@@ -8,6 +9,9 @@ pub type Game {
   // How many passes may be flown in all.
   pub readonly allowance: Size,
   pub readonly survey: Survey,
+  // The player's guesses, and what they were before each change.
+  pub readonly marks: Chart,
+  earlier_marks: List<Chart> = [],
 }
   // Every total that was reported is exact.
   claim @survey.fits(@truth)
@@ -24,7 +28,8 @@ pub type Game {
 pub fn Game.new(truth: Field, allowance: Size) -> Game {
   claim result.truth == truth and result.allowance == allowance and result.survey.passes.is_empty()
 
-  Game { truth, allowance, survey: Survey.of(truth) }
+  known = Survey.of(truth)
+  Game { truth, allowance, survey: known, marks: Chart.start(known) }
 }
 
 pub fn Game.charges_left(self) -> Size { @allowance - @survey.passes.size }
@@ -55,4 +60,17 @@ pub fn Game.fly(edit self, origin: Plot, direction: Direction) -> Size {
   total = @truth.count_dry(line)
   @survey.passes.push(Pass { line, total })
   total
+}
+
+// Marks these plots, as one change to undo. A blocked ditch's plot stays marked dry.
+pub fn Game.mark(edit self, plots: [Plot], soil: Soil) {
+  changed = plots.filter(plot => @marks.soil[plot] != soil and not @survey.ditches.has(plot))
+  if changed.is_empty() { return }
+  @earlier_marks.push(@marks)
+  @marks.fill(changed, soil)
+}
+
+// Takes back the last change to the marks. A pass can't be taken back.
+pub fn Game.undo(edit self) {
+  if @earlier_marks.pop() is some(marks) { @marks = marks }
 }

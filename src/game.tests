@@ -21,3 +21,20 @@ test "a flat battery flies nothing" {
   _ = round.fly(at("A1"), :row)
   expect round.fly(at("A1"), :column) fails :flat_battery
 }
+
+test "a blocked ditch can't be marked wet" {
+  var round = small_game(1)
+  round.mark([at("A1"), at("B1")], :wet)
+  expect round.marks.soil[at("A1")] == :dry and round.marks.soil[at("B1")] == :wet
+}
+
+test "undo takes back whole changes to the marks, and refunds nothing" {
+  var round = small_game(1)
+  round.mark([at("B1"), at("C1")], :dry)
+  _ = round.fly(at("A1"), :row)
+  round.mark([at("B1")], :dry)
+  round.undo()
+  expect round.marks == small_game(1).marks and round.charges_left() == 0
+  round.undo()
+  expect round.marks == small_game(1).marks
+}

@@ -4,7 +4,9 @@ import extra/tui { Key, Run, Style }
 import ./app { App }
 import ./board
 import ./game { Game }
-import ./grid { Direction }
+import ./grid { Direction, Line }
+
+const muted = Style { dim: true }
 
 // This runs again after every key or timer, so the state may change only inside a handler.
 pub fn show(edit state: App) {
@@ -31,7 +33,7 @@ fn battery(round: Game) {
     ui.label("Battery: {left} of {round.allowance} passes left")
     ui.styled_text([
       Run { text: "■".repeat(left), style: Style { color: :green } },
-      Run { text: "·".repeat(round.allowance - left), style: Style { dim: true } },
+      Run { text: "·".repeat(round.allowance - left), style: muted },
     ])
   })
 }
@@ -40,20 +42,30 @@ fn lines_at_cursor(state: App) {
   ui.column(
     () => for direction in Direction.all {
       line = state.line_toward(direction)
-      is_aimed = direction == state.direction
-      name = "{if is_aimed { "▸" } else { " " }} {board.track(direction)} {line.name().pad_end(16)}"
-      reading = if state.game.survey.pass_along(line) is some(pass) {
-        "{pass.total}"
+      (pointer, style) = if direction == state.direction {
+        ("▸", board.aim_style)
       } else {
-        "not flown"
+        (" ", Style {})
       }
 
-      ui.label(name + reading, style: if is_aimed { board.aim_style } else { Style {} })
+      name = Run { text: "{pointer} {board.track(direction)} {line.name().pad_end(15)}", style }
+      ui.styled_text([name, reading(state.game, line)], wraps: false)
     }
   )
 }
 
+// Compares the plots that are marked dry on a line with its total.
+fn reading(round: Game, line: Line) -> Run {
+  pass = round.survey.pass_along(line) else return Run { text: "not flown", style: muted }
+  look = board.verdict_look(round.marks.verdict(pass))
+  Run {
+    text: "{round.marks.count(line, :dry)} of {pass.total} dry {look.symbol}",
+    style: look.style,
+  }
+}
+
 fn press(edit state: App, key: Key) {
+  state.message.clear()
   match key {
     :up => state.move(-1, 0)
     :down => state.move(1, 0)
@@ -65,6 +77,13 @@ fn press(edit state: App, key: Key) {
     :char('\\') => state.direction = :falling
     :char('/') => state.direction = :rising
     :enter => state.fly()
+    :char(' ') => state.cycle_mark()
+    :char('x') => state.toggle(:dry)
+    :char('o') => state.toggle(:wet)
+    :char('X') => state.fill_line(:dry)
+    :char('O') => state.fill_line(:wet)
+    :backspace | :delete => state.mark_cursor(:unknown)
+    :char('u') => state.game.undo()
     :char('q') => ui.quit()
     else => {}
   }

@@ -38,3 +38,20 @@ test "Enter flies the aimed line, until the battery is flat" {
   expect screen_after("\r\r").contains("You've flown this line already.")
   expect screen_after("\r\t\r\t\r\t\r{down}\r\t\r{down}\r").contains("The battery is flat.")
 }
+
+test "a total agrees or clashes as marks are typed" {
+  expect screen_after("\r").contains("1 of 2 dry")
+  expect screen_after("\r{right}x").contains("─ ◆ ─[x]─   ─   ─ 2✓")
+  expect screen_after("\r{right}x{right}x").contains("3 of 2 dry !")
+  expect screen_after("\rO").contains("─[◆]─ ~ ─ ~ ─ ~ ─ 2!")
+}
+
+test "a mark can be cycled, cleared or undone" {
+  blank = screen_after(right)
+  expect screen_after("{right}  ") == screen_after("{right}o")
+  expect screen_after(right + each("   ", "xx", "o\x7f", "Xu")) == blank
+}
+
+test "filling a line leaves its marks alone" {
+  expect screen_after("{right}oX").contains("─ ◆ ─[~]─ x ─ x ─")
+}

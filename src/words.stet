@@ -2,6 +2,8 @@
 import ./game { Refusal }
 import ./grid { Line }
 
+pub const ditch_is_dry = "This plot's ditch is blocked, so it's certainly dry."
+
 fn capitalized(text: Str) -> Text { text[..1].upper_ascii() + text[1..] }
 
 pub fn report(line: Line, total: Int) -> Text {

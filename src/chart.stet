@@ -1,0 +1,47 @@
+// A record of which plots are dry. It holds a player's guesses, or what has been deduced.
+import ./grid { Line, Plot }
+import ./survey { Pass, Survey }
+
+pub type Soil = unknown | dry | wet
+
+pub data Chart { soil: [Soil; grid.max_plots] }
+
+// Returns what's known before any pass. Nothing beyond the field's edge is dry.
+pub fn Chart.start(known: Survey) -> Chart {
+  claim every plot: Plot { result.soil[plot] == starting_soil(known, plot) }
+
+  var chart = Chart { soil: [:unknown; grid.max_plots] }
+  for plot in 0..grid.max_plots { chart.soil[plot] = starting_soil(known, plot) }
+  chart
+}
+
+fn starting_soil(known: Survey, plot: Plot) -> Soil {
+  if not grid.is_inside(known.side, plot) { return :wet }
+  if known.ditches.has(plot) { :dry } else { :unknown }
+}
+
+pub fn Chart.count(self, line: Line, soil: Soil) -> Size {
+  line.plots.count(plot => @soil[plot] == soil)
+}
+
+pub fn Chart.unknown_along(self, line: Line) -> List<Plot> {
+  line.plots.filter(plot => @soil[plot] == :unknown)
+}
+
+pub fn Chart.fill(edit self, plots: [Plot], soil: Soil) {
+  claim every plot: Plot {
+    @soil[plot] == if plots.has(plot) { soil } else { (old @soil)[plot] }
+  }
+
+  for plot in plots { @soil[plot] = soil }
+}
+
+// How a chart compares with a measured total. It's `short` if more dry plots are needed and there's
+// room for them.
+pub type Verdict = agrees | short | clashes
+
+pub fn Chart.verdict(self, pass: Pass) -> Verdict {
+  dry = @count(pass.line, :dry)
+  if dry == pass.total { return :agrees }
+  if dry < pass.total <= dry + @count(pass.line, :unknown) { :short } else { :clashes }
+}
