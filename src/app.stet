@@ -4,7 +4,21 @@ import ./game { Game }
 import ./grid { Direction, Line, Plot, Side }
 import ./words
 
-pub data App { game: Game, cursor: Plot = 0, direction: Direction = :row, message: Text = "" }
+// Something that has to be answered before play goes on.
+pub type Question = water | quit
+
+pub data App {
+  game: Game,
+  cursor: Plot = 0,
+  direction: Direction = :row,
+  message: Text = "",
+  question: Question? = none,
+}
+
+// Returns whether leaving now would lose any passes.
+pub fn App.is_under_way(self) -> Bool {
+  not @game.is_watered and not @game.survey.passes.is_empty()
+}
 
 pub fn App.side(self) -> Side { @game.survey.side }
 

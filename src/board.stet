@@ -2,7 +2,7 @@
 import extra/tui { Frame, Style }
 import ./app { App }
 import ./chart { Soil, Verdict }
-import ./game { Game }
+import ./game { Game, Outcome }
 import ./grid { Direction, Line, Plot, Side }
 import ./survey { Pass }
 
@@ -38,6 +38,13 @@ pub table mark_look(soil: Soil) -> Look {
   :unknown => Look { symbol: " ", style: Style {} }
   :dry     => Look { symbol: "x", style: dry_style }
   :wet     => Look { symbol: "~", style: wet_style }
+}
+
+pub table outcome_look(outcome: Outcome) -> Look {
+  :saved    => Look { symbol: "Ψ", style: Style { color: :black, background: :numbered(113) } }
+  :withered => Look { symbol: "†", style: Style { color: :numbered(231), background: :numbered(124) } }
+  :flooded  => Look { symbol: "≈", style: Style { color: :numbered(231), background: :numbered(27) } }
+  :healthy  => Look { symbol: "\"", style: Style { color: :numbered(71), background: :numbered(22) } }
 }
 
 pub table verdict_look(verdict: Verdict) -> Look {
@@ -76,7 +83,7 @@ pub fn draw(edit frame: Frame, state: App) {
   passes = state.game.survey.passes
   draw_banks(edit frame, state.side())
   draw_flown_diagonals(edit frame, passes)
-  draw_track(edit frame, state.aimed_line(), aim_style)
+  if not state.game.is_watered { draw_track(edit frame, state.aimed_line(), aim_style) }
   for pass in passes { draw_total(edit frame, state, pass) }
   for plot in grid.plots(state.side()) { draw_plot(edit frame, state, plot) }
 }
@@ -154,7 +161,7 @@ fn draw_total(edit frame: Frame, state: App, pass: Pass) {
 fn draw_plot(edit frame: Frame, state: App, plot: Plot) {
   Point { x, y } = center(plot)
   look = plot_look(state.game, plot)
-  if plot == state.cursor {
+  if plot == state.cursor and not state.game.is_watered {
     frame.put(x - 1, y, "[{look.symbol}]", Style { color: :black, background: :cyan })
   } else {
     frame.put(x - 1, y, " {look.symbol} ", look.style)
@@ -162,5 +169,11 @@ fn draw_plot(edit frame: Frame, state: App, plot: Plot) {
 }
 
 fn plot_look(round: Game, plot: Plot) -> Look {
-  if round.survey.ditches.has(plot) { ditch_look } else { mark_look(round.marks.soil[plot]) }
+  is_ditch = round.survey.ditches.has(plot)
+  if round.outcome(plot) is some(outcome) {
+    look = outcome_look(outcome)
+    return if is_ditch { Look { ..look, symbol: ditch_look.symbol } } else { look }
+  }
+
+  if is_ditch { ditch_look } else { mark_look(round.marks.soil[plot]) }
 }

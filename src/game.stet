@@ -1,4 +1,4 @@
-// One round of play. The true field is private to this module.
+// One round of play. The true field is private to this module, which shows it only after watering.
 import ./chart { Chart, Soil }
 import ./field { Field }
 import ./grid { Direction, Line, Plot }
@@ -12,6 +12,7 @@ pub type Game {
   // The player's guesses, and what they were before each change.
   pub readonly marks: Chart,
   earlier_marks: List<Chart> = [],
+  pub readonly is_watered: Bool = false,
 }
   // Every total that was reported is exact.
   claim @survey.fits(@truth)
@@ -25,7 +26,13 @@ pub type Game {
   // The field never changes after play begins, and nor does the allowance.
   claim every method { @truth == old @truth and @allowance == old @allowance }
 
+  // Once the field has been revealed, the answer can't be changed.
+  claim every method {
+    if old @is_watered { self == old self }
+  }
+
 pub fn Game.new(truth: Field, allowance: Size) -> Game {
+  claim not result.is_watered
   claim result.truth == truth and result.allowance == allowance and result.survey.passes.is_empty()
 
   known = Survey.of(truth)
@@ -34,9 +41,10 @@ pub fn Game.new(truth: Field, allowance: Size) -> Game {
 
 pub fn Game.charges_left(self) -> Size { @allowance - @survey.passes.size }
 
-pub type Refusal = already_flown | flat_battery
+pub type Refusal = round_over | already_flown | flat_battery
 
 pub fn Game.refusal(self, line: Line) -> Refusal? {
+  if @is_watered { return :round_over }
   if @survey.pass_along(line) is not none { return :already_flown }
   if @charges_left() == 0 { return :flat_battery }
   none
@@ -48,7 +56,10 @@ pub fn Game.fly(edit self, origin: Plot, direction: Direction) -> Size {
   spec before = old @survey.passes
 
   // A new line can always be bought while there's charge, and a refusal costs nothing.
-  claim succeeds == (before.size < @allowance and every pass in before { pass.line != wanted })
+  claim succeeds
+    == (not old @is_watered
+      and before.size < @allowance
+      and every pass in before { pass.line != wanted })
   claim if succeeds {
     @survey.passes == before + [Pass { line: wanted, total: result }]
   } else {
@@ -65,12 +76,54 @@ pub fn Game.fly(edit self, origin: Plot, direction: Direction) -> Size {
 // Marks these plots, as one change to undo. A blocked ditch's plot stays marked dry.
 pub fn Game.mark(edit self, plots: [Plot], soil: Soil) {
   changed = plots.filter(plot => @marks.soil[plot] != soil and not @survey.ditches.has(plot))
-  if changed.is_empty() { return }
+  if @is_watered or changed.is_empty() { return }
   @earlier_marks.push(@marks)
   @marks.fill(changed, soil)
 }
 
 // Takes back the last change to the marks. A pass can't be taken back.
 pub fn Game.undo(edit self) {
-  if @earlier_marks.pop() is some(marks) { @marks = marks }
+  if not @is_watered and @earlier_marks.pop() is some(marks) { @marks = marks }
+}
+
+// Commits to the marks. The farmer waters the plots that are marked dry.
+pub fn Game.water(edit self) {
+  claim @is_watered and @marks == old @marks
+
+  @is_watered = true
+}
+
+pub type Outcome = saved | withered | flooded | healthy
+
+// Returns what became of a plot, or none until the field is watered.
+pub fn Game.outcome(self, plot: Plot) -> Outcome? {
+  claim (result is none) == not @is_watered
+  claim if result is some(seen) {
+    (seen is :saved | :flooded) == (@marks.soil[plot] == :dry)
+      and (seen is :saved | :withered) == @truth.dry.has(plot)
+  }
+
+  if not @is_watered { return none }
+  outcome_for(@truth.is_dry(plot), @marks.soil[plot] == :dry)
+}
+
+table outcome_for(was_dry: Bool, was_watered: Bool) -> Outcome {
+  true  | true  => :saved
+  true  | false => :withered
+  false | true  => :flooded
+  false | false => :healthy
+}
+
+pub fn Game.count(self, outcome: Outcome) -> Size {
+  grid.plots(@survey.side).count(plot => @outcome(plot) == outcome)
+}
+
+pub fn Game.is_won(self) -> Bool {
+  spec is_right = every plot in grid.plots(@truth.side) {
+    (@marks.soil[plot] == :dry) == @truth.dry.has(plot)
+  }
+
+  claim result == (@is_watered and is_right)
+
+  @is_watered and grid.plots(@survey.side).all(plot => @outcome(plot) is some(:saved | :healthy))
 }

@@ -38,3 +38,23 @@ test "undo takes back whole changes to the marks, and refunds nothing" {
   round.undo()
   expect round.marks == small_game(1).marks
 }
+
+test "watering reveals what became of each plot" {
+  var round = small_game(1)
+  round.mark([at("B1"), at("C1")], :dry)
+  round.mark([at("B2")], :wet)
+  expect round.outcome(at("B1")) is none
+  round.water()
+  expect Outcome.all.map(outcome => round.count(outcome)) == [3, 3, 1, 9]
+  expect round.outcome(at("C1")) == :flooded and round.outcome(at("B2")) == :withered
+  expect not round.is_won()
+  expect round.fly(at("A1"), :row) fails :round_over
+}
+
+test "marking just the dry plots wins, with the rest left blank" {
+  var round = small_game(1)
+  round.mark([at("B1"), at("B2"), at("B3"), at("C3")], :dry)
+  expect not round.is_won()
+  round.water()
+  expect round.is_won()
+}

@@ -1,10 +1,12 @@
-// What the screen shows, and what each key does.
+// What the screen shows.
 import extra/term_ui as ui
-import extra/tui { Key, Run, Style }
-import ./app { App }
+import extra/tui { Color, Run, Style }
+import ./app { App, Question }
 import ./board
-import ./game { Game }
+import ./controls
+import ./game { Game, Outcome }
 import ./grid { Direction, Line }
+import ./words
 
 const muted = Style { dim: true }
 
@@ -13,18 +15,43 @@ pub fn show(edit state: App) {
   ui.label(" Passes Over the Paddy", style: Style { color: :green, bold: true })
   ui.row(height: :fill, gap: 1, padding: (0, 1), () => {
     ui.canvas(width: :fixed(board.width), (edit frame) => board.draw(edit frame, state))
-    ui.column(width: :fill, gap: 1, () => {
-      battery(state.game)
-      lines_at_cursor(state)
-      ui.text(state.message)
-    })
+    ui.column(width: :fill, gap: 1, () => side_panel(state))
   })
+
+  key_legend(state)
 
   ui.on_event(event => {
     :key(key, :plain) = event else return false
-    press(edit state, key)
+    controls.press(edit state, key)
     true
   })
+}
+
+fn side_panel(state: App) {
+  battery(state.game)
+  if state.game.is_watered { harvest(state.game) } else { lines_at_cursor(state) }
+  if state.question is some(question) { ask(state, question) } else { ui.text(state.message) }
+}
+
+fn ask(state: App, question: Question) {
+  text = match question {
+    :water => words.water_question(state.game)
+    :quit => "Quit, and leave this field unwatered?"
+  }
+
+  ui.text(text, style: Style { color: :yellow, bold: true })
+}
+
+fn key_legend(state: App) {
+  for row in controls.legend(state) {
+    ui.styled_text(
+      row.flat_map(((key, action)) => [
+        Run { text: " {key} ", style: Style { bold: true } },
+        Run { text: "{action} ", style: muted },
+      ]),
+      wraps: false,
+    )
+  }
 }
 
 fn battery(round: Game) {
@@ -64,27 +91,22 @@ fn reading(round: Game, line: Line) -> Run {
   }
 }
 
-fn press(edit state: App, key: Key) {
-  state.message.clear()
-  match key {
-    :up => state.move(-1, 0)
-    :down => state.move(1, 0)
-    :left => state.move(0, -1)
-    :right => state.move(0, 1)
-    :tab => state.turn()
-    :char('-') => state.direction = :row
-    :char('|') => state.direction = :column
-    :char('\\') => state.direction = :falling
-    :char('/') => state.direction = :rising
-    :enter => state.fly()
-    :char(' ') => state.cycle_mark()
-    :char('x') => state.toggle(:dry)
-    :char('o') => state.toggle(:wet)
-    :char('X') => state.fill_line(:dry)
-    :char('O') => state.fill_line(:wet)
-    :backspace | :delete => state.mark_cursor(:unknown)
-    :char('u') => state.game.undo()
-    :char('q') => ui.quit()
-    else => {}
+fn harvest(round: Game) {
+  (headline, color) = if round.is_won() {
+    ("A perfect survey!", Color.green)
+  } else {
+    ("Not quite right.", Color.yellow)
   }
+
+  ui.label(headline, style: Style { color, bold: true })
+  ui.column(
+    () => for outcome in Outcome.all {
+      look = board.outcome_look(outcome)
+      ui.styled_text([
+        Run { text: " {look.symbol} ", style: look.style },
+        Run { text: " {"{round.count(outcome)}".pad_start(2)} {words.outcome(outcome)}" },
+      ])
+    }
+  )
+  ui.text("The farmer says: \"{words.farmer_says(round)}\"")
 }

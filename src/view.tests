@@ -55,3 +55,23 @@ test "a mark can be cycled, cleared or undone" {
 test "filling a line leaves its marks alone" {
   expect screen_after("{right}oX").contains("─ ◆ ─[~]─ x ─ x ─")
 }
+
+test "watering asks first, and warns of totals that don't agree" {
+  expect screen_after("\rw").contains("Water the 2 plots marked dry")
+  expect screen_after("\rw").contains("1 total doesn't")
+  expect screen_after("w\r") == screen_after("")
+}
+
+test "the reveal shows missed and flooded plots, and ends the play" {
+  screen = screen_after("{down}xwy")
+  expect screen.contains("│ ≈ │ † │ \" │ \" │") and screen.contains("4 dry, and missed")
+  expect screen_after("{down}xwy\rxuw") == screen
+}
+
+test "the right marks win" {
+  expect screen_after("{right}x{down}x{down}x{right}xwy").contains("A perfect survey!")
+}
+
+test "quitting asks first if passes would be lost" {
+  expect screen_after("\rq").contains("Quit, and leave")
+}

@@ -1,5 +1,5 @@
 // What the game says to the player.
-import ./game { Refusal }
+import ./game { Game, Outcome, Refusal }
 import ./grid { Line }
 
 pub const ditch_is_dry = "This plot's ditch is blocked, so it's certainly dry."
@@ -11,6 +11,38 @@ pub fn report(line: Line, total: Int) -> Text {
 }
 
 pub table refusal(reason: Refusal) -> Str {
+  :round_over    => "The field has been watered."
   :already_flown => "You've flown this line already."
   :flat_battery  => "The battery is flat."
+}
+
+pub fn water_question(round: Game) -> Text {
+  marked = grid.plots(round.survey.side).count(plot => round.marks.soil[plot] == :dry)
+  unmet = round.survey.passes.count(pass => round.marks.verdict(pass) != :agrees)
+  question = "Water the {marked.with_noun("plot", "plots")} marked dry, and end the round?"
+  if unmet == 0 { return question }
+  "{question} {unmet.with_noun("total doesn't", "totals don't")} agree with your marks."
+}
+
+pub table outcome(seen: Outcome) -> Str {
+  :saved    => "dry, and saved"
+  :withered => "dry, and missed"
+  :flooded  => "wet, and flooded"
+  :healthy  => "wet, and left alone"
+}
+
+pub fn farmer_says(round: Game) -> Str {
+  if round.is_won() {
+    return "Every thirsty plot, and not a drop wasted. Come for dinner at harvest!"
+  }
+
+  if round.count(:withered) == 0 {
+    return "The rice will live, but that was a lot of water to carry."
+  }
+
+  if round.count(:withered) < round.count(:saved) {
+    return "We saved most of it. A pity about the rest."
+  }
+
+  "It will be a thin harvest this year."
 }

@@ -1,0 +1,56 @@
+// What each key does.
+import extra/term_ui as ui
+import extra/tui { Key }
+import ./app { App, Question }
+
+pub fn press(edit state: App, key: Key) {
+  state.message.clear()
+  if state.question.take() is some(question) { return answer(edit state, question, key) }
+  match key {
+    :char('q') if state.is_under_way() => state.question = :quit
+    :char('q') => ui.quit()
+    else => if not state.game.is_watered { play(edit state, key) }
+  }
+}
+
+// Any key that isn't an answer just closes the question.
+fn answer(edit state: App, question: Question, key: Key) {
+  match question {
+    :water => if key == :char('y') { state.game.water() }
+    :quit => if key == :char('y') { ui.quit() }
+  }
+}
+
+fn play(edit state: App, key: Key) {
+  match key {
+    :up => state.move(-1, 0)
+    :down => state.move(1, 0)
+    :left => state.move(0, -1)
+    :right => state.move(0, 1)
+    :tab => state.turn()
+    :char('-') => state.direction = :row
+    :char('|') => state.direction = :column
+    :char('\\') => state.direction = :falling
+    :char('/') => state.direction = :rising
+    :enter => state.fly()
+    :char(' ') => state.cycle_mark()
+    :char('x') => state.toggle(:dry)
+    :char('o') => state.toggle(:wet)
+    :char('X') => state.fill_line(:dry)
+    :char('O') => state.fill_line(:wet)
+    :backspace | :delete => state.mark_cursor(:unknown)
+    :char('u') => state.game.undo()
+    :char('w') => state.question = :water
+    else => {}
+  }
+}
+
+// Returns the keys that work now and what they do, in rows for the bottom of the screen.
+pub fn legend(state: App) -> List<List<(Str, Str)>> {
+  if state.question is not none { return [[("y", "yes"), ("other keys", "go back")]] }
+  if state.game.is_watered { return [[("q", "quit")]] }
+  [
+    [("arrows", "move"), ("Tab", "turn"), ("Enter", "fly"), ("w", "water"), ("q", "quit")],
+    [("x", "dry"), ("o", "wet"), ("Space", "cycle"), ("X O", "fill the line"), ("u", "undo")],
+  ]
+}
