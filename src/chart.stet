@@ -1,4 +1,5 @@
 // A record of which plots are dry. It holds a player's guesses, or what has been deduced.
+import ./field { Field }
 import ./grid { Line, Plot }
 import ./survey { Pass, Survey }
 
@@ -6,9 +7,18 @@ pub type Soil = unknown | dry | wet
 
 pub data Chart { soil: [Soil; grid.max_plots] }
 
+pub spec fn Chart.is_true_of(self, paddy: Field) -> Bool {
+  every plot: Plot {
+    @soil[plot] == :unknown or (@soil[plot] == :dry) == paddy.dry.has(plot)
+  }
+}
+
 // Returns what's known before any pass. Nothing beyond the field's edge is dry.
 pub fn Chart.start(known: Survey) -> Chart {
   claim every plot: Plot { result.soil[plot] == starting_soil(known, plot) }
+  claim every paddy: Field {
+    if known.fits(paddy) { result.is_true_of(paddy) }
+  }
 
   var chart = Chart { soil: [:unknown; grid.max_plots] }
   for plot in 0..grid.max_plots { chart.soil[plot] = starting_soil(known, plot) }

@@ -43,6 +43,18 @@ pub fn are_adjacent(a: Plot, b: Plot) -> Bool {
   (row_of(a) - row_of(b)).abs() + (column_of(a) - column_of(b)).abs() == 1
 }
 
+// Returns whether a plot shares a side with one of the chosen plots.
+pub fn touches(is_chosen: [Bool; max_plots], plot: Plot) -> Bool {
+  claim every other: Plot {
+    if are_adjacent(other, plot) and is_chosen[other] { result }
+  }
+
+  (column_of(plot) > 0 and is_chosen[plot - 1])
+    or (column_of(plot) < max_side - 1 and is_chosen[plot + 1])
+    or (row_of(plot) > 0 and is_chosen[plot - max_side])
+    or (row_of(plot) < max_side - 1 and is_chosen[plot + max_side])
+}
+
 pub fn column_name(column: Int) -> Text { "ABCDEFGH"[column..column + 1] }
 
 pub fn plot_name(plot: Plot) -> Text { "{column_name(column_of(plot))}{row_of(plot) + 1}" }

@@ -17,3 +17,11 @@ test "a line is named by its number, its letter or its ends" {
     == ["row 3", "column B", "diagonal A2-C4", "diagonal A4-D1"]
   expect Line.through(4, at("A1"), :rising).name() == "corner A1"
 }
+
+test "a plot touches only the plots that share a side with it" {
+  for chosen in plots(max_side) {
+    var is_chosen = [false; max_plots]
+    is_chosen[chosen] = true
+    expect plots(max_side).all(plot => touches(is_chosen, plot) == are_adjacent(plot, chosen))
+  }
+}

@@ -1,6 +1,7 @@
 // Lets tests name plots as a player does, and draw fields.
 import ./field { Field }
-import ./grid { Plot }
+import ./grid { Direction, Line, Plot }
+import ./survey { Pass, Survey }
 
 pub fn at(name: Str) -> Plot {
   grid.plots(grid.max_side).first_where(plot => grid.plot_name(plot) == name)
@@ -30,3 +31,15 @@ pub fn field_of(picture: Str) -> Field {
 }
 
 fn symbol(rows: [Str], plot: Plot) -> u8 { rows[grid.row_of(plot)][grid.column_of(plot)] }
+
+// Returns the survey that results from flying through each named plot in its direction.
+pub fn survey_of(picture: Str, flights: [(Str, Direction)]) -> Survey {
+  paddy = field_of(picture)
+  var known = Survey.of(paddy)
+  for (name, direction) in flights {
+    line = Line.through(paddy.side, at(name), direction)
+    known.passes.push(Pass { line, total: paddy.count_dry(line) })
+  }
+
+  known
+}

@@ -5,6 +5,10 @@ import ./grid { Line, Plot, Side }
 
 pub data Pass { line: Line, total: Size }
 
+pub spec fn Pass.fits(self, paddy: Field) -> Bool {
+  @total == @line.plots.count(plot => paddy.dry.has(plot))
+}
+
 pub data Survey { side: Side, ditches: List<Plot>, passes: List<Pass> = [] }
 
 // Returns what can be seen of a field before any pass is flown.
@@ -16,7 +20,5 @@ pub fn Survey.pass_along(self, line: Line) -> read Pass? {
 
 // Returns whether this could be the field that was surveyed.
 pub spec fn Survey.fits(self, paddy: Field) -> Bool {
-  paddy.side == @side and paddy.ditches == @ditches and every pass in @passes {
-    pass.total == pass.line.plots.count(plot => paddy.dry.has(plot))
-  }
+  paddy.side == @side and paddy.ditches == @ditches and every pass in @passes { pass.fits(paddy) }
 }
