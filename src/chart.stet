@@ -5,6 +5,12 @@ import ./survey { Pass, Survey }
 
 pub type Soil = unknown | dry | wet
 
+pub table Soil.opposite(self) -> Soil {
+  :unknown => :unknown
+  :dry     => :wet
+  :wet     => :dry
+}
+
 pub data Chart { soil: [Soil; grid.max_plots] }
 
 pub spec fn Chart.is_true_of(self, paddy: Field) -> Bool {
@@ -44,6 +50,12 @@ pub fn Chart.fill(edit self, plots: [Plot], soil: Soil) {
   }
 
   for plot in plots { @soil[plot] = soil }
+}
+
+pub fn Chart.filled(self, plots: [Plot], soil: Soil) -> Chart {
+  var changed = self
+  changed.fill(plots, soil)
+  changed
 }
 
 // How a chart compares with a measured total. It's `short` if more dry plots are needed and there's

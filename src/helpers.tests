@@ -1,6 +1,7 @@
 // Lets tests name plots as a player does, and draw fields.
+import random
 import ./field { Field }
-import ./grid { Direction, Line, Plot }
+import ./grid { Direction, Line, Plot, Side }
 import ./survey { Pass, Survey }
 
 pub fn at(name: Str) -> Plot {
@@ -42,4 +43,18 @@ pub fn survey_of(picture: Str, flights: [(Str, Direction)]) -> Survey {
   }
 
   known
+}
+
+// Returns a random field, and a survey of some random lines in it.
+pub fn random_survey(side: Side, seed: Int) -> (Field, Survey) {
+  var rng = random.new(seed)
+  dry_count = rng.between(1, side * side)
+  paddy = field.grow(side, rng.between(1, min(dry_count, 3)), dry_count, edit rng)
+  var known = Survey.of(paddy)
+  for origin in rng.sample(grid.plots(side), rng.between(0, 3 * side)) {
+    line = Line.through(side, origin, Direction.all[rng.below(4)])
+    known.passes.push_unique(Pass { line, total: paddy.count_dry(line) })
+  }
+
+  (paddy, known)
 }
