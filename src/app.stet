@@ -2,6 +2,7 @@
 import ./chart { Soil }
 import ./game { Game }
 import ./grid { Direction, Line, Plot, Side }
+import ./puzzle { FieldNumber, Level, Puzzle }
 import ./words
 
 // Something that has to be answered before play goes on.
@@ -9,10 +10,18 @@ pub type Question = water | quit
 
 pub data App {
   game: Game,
+  level: Level,
+  number: FieldNumber,
+  // How many passes the surveyor needed for this field.
+  par: Size,
   cursor: Plot = 0,
   direction: Direction = :row,
   message: Text = "",
   question: Question? = none,
+}
+
+pub fn App.new(dealt: Puzzle) -> App {
+  App { game: dealt.start(), level: dealt.level, number: dealt.number, par: dealt.par() }
 }
 
 // Returns whether leaving now would lose any passes.

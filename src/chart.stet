@@ -36,6 +36,8 @@ fn starting_soil(known: Survey, plot: Plot) -> Soil {
   if known.ditches.has(plot) { :dry } else { :unknown }
 }
 
+pub fn Chart.is_complete(self) -> Bool { not @soil.has(:unknown) }
+
 pub fn Chart.count(self, line: Line, soil: Soil) -> Size {
   line.plots.count(plot => @soil[plot] == soil)
 }

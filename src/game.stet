@@ -39,6 +39,8 @@ pub fn Game.new(truth: Field, allowance: Size) -> Game {
   Game { truth, allowance, survey: known, marks: Chart.start(known) }
 }
 
+pub spec fn Game.is_played_on(self, paddy: Field) -> Bool { @truth == paddy }
+
 pub fn Game.charges_left(self) -> Size { @allowance - @survey.passes.size }
 
 pub type Refusal = round_over | already_flown | flat_battery

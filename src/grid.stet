@@ -99,6 +99,21 @@ pub fn Line.through(side: Side, origin: Plot, direction: Direction) -> Line {
   Line { direction, plots: plots(side).filter(plot => direction.lane(plot) == lane) }
 }
 
+// Returns each of a field's lines once.
+pub fn lines(side: Side) -> List<Line> {
+  var found = List<Line>()
+  for direction in Direction.all {
+    var lanes = Set<Int>()
+    for plot in plots(side) {
+      if lanes.has(direction.lane(plot)) { continue }
+      lanes.add(direction.lane(plot))
+      found.push(Line.through(side, plot, direction))
+    }
+  }
+
+  found
+}
+
 pub fn Line.name(self) -> Text {
   first = @plots[0]
   last = @plots[@plots.size - 1]

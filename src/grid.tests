@@ -25,3 +25,8 @@ test "a plot touches only the plots that share a side with it" {
     expect plots(max_side).all(plot => touches(is_chosen, plot) == are_adjacent(plot, chosen))
   }
 }
+
+test "a field has its rows, its columns and two sets of diagonals" {
+  side = each(1..=max_side)
+  expect Set.of(lines(side)).size == 6 * side - 2 and lines(side).size == 6 * side - 2
+}

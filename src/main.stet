@@ -3,17 +3,20 @@
 // Plays Passes Over the Paddy on the terminal.
 import cli
 import io
-import random
 import screen_io { ScreenIo }
 import terminal
 import extra/term_ui as ui
 import ./app { App }
-import ./field
-import ./game { Game }
+import ./puzzle { FieldNumber, Level }
 import ./view
 
 // Find the dry plots in a rice field, with a drone that only counts them.
-data Options is cli.Cli {}
+data Options {
+  level: Level = :nursery,  // the size of the field
+  field: FieldNumber?,      // play field number N, and not a random one
+}
+
+Options is cli.Cli { level as "--level" }
 
 // How long the program has to finish after a signal such as SIGTERM.
 const time_to_stop = 5s
@@ -32,9 +35,8 @@ fn run_on_screen(edit app: App) -> ui.Ending {
 }
 
 fn main() -> u8 {
-  _ = cli.read<Options>("paddy") catch e { return cli.report(e) }
-  var rng = random.new(Random.below(1_000_000))
-  var app = App { game: Game.new(field.grow(6, 2, 12, edit rng), 12) }
+  options = cli.read<Options>("paddy") catch e { return cli.report(e) }
+  var app = App.new(puzzle.deal(options.level, options.field else puzzle.random_number()))
   ending = run_on_screen(edit app) catch e {
     return io.report(1, "paddy: can't use the terminal: {e}")
   }

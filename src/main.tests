@@ -36,3 +36,15 @@ test "it says so if there's no terminal" {
   Terminal.attached = false
   expect main() == 1 and Log.lines.any(line => line.contains("can't use the terminal"))
 }
+
+test "the level and the field can be chosen" {
+  run_as_written()
+  Env.arguments = ["--level", "delta", "--field", "42"]
+  Stdin.after(1s, "q")
+  expect main() == 0 and Stdout.out.contains("delta field 42")
+}
+
+test "a level or a field that doesn't exist is refused" {
+  Env.arguments = each(["--level", "ocean"], ["--field", "0"], ["--field", "1000000"])
+  expect main() == 2
+}

@@ -22,3 +22,12 @@ pub fn Survey.pass_along(self, line: Line) -> read Pass? {
 pub spec fn Survey.fits(self, paddy: Field) -> Bool {
   paddy.side == @side and paddy.ditches == @ditches and every pass in @passes { pass.fits(paddy) }
 }
+
+// Returns whether these passes leave only one answer, which is this field's.
+pub spec fn Survey.determines(self, paddy: Field) -> Bool {
+  @fits(paddy) and every other: Field {
+    if @fits(other) {
+      every plot: Plot { other.dry.has(plot) == paddy.dry.has(plot) }
+    }
+  }
+}

@@ -12,7 +12,7 @@ const muted = Style { dim: true }
 
 // This runs again after every key or timer, so the state may change only inside a handler.
 pub fn show(edit state: App) {
-  ui.label(" Passes Over the Paddy", style: Style { color: :green, bold: true })
+  title(state)
   ui.row(height: :fill, gap: 1, padding: (0, 1), () => {
     ui.canvas(width: :fixed(board.width), (edit frame) => board.draw(edit frame, state))
     ui.column(width: :fill, gap: 1, () => side_panel(state))
@@ -25,6 +25,13 @@ pub fn show(edit state: App) {
     controls.press(edit state, key)
     true
   })
+}
+
+fn title(state: App) {
+  ui.styled_text([
+    Run { text: " Passes Over the Paddy", style: Style { color: :green, bold: true } },
+    Run { text: "   {state.level.name} field {state.number}, par {state.par}", style: muted },
+  ])
 }
 
 fn side_panel(state: App) {

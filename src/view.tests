@@ -6,7 +6,9 @@ const down = "\x1b[B"
 const right = "\x1b[C"
 const left = "\x1b[D"
 
-fn small_app() -> App { App { game: Game.new(field_of("D#.. .#.. .##. ...D"), 6) } }
+fn small_app() -> App {
+  App { game: Game.new(field_of("D#.. .#.. .##. ...D"), 6), level: :nursery, number: 1, par: 4 }
+}
 
 // Types these keys, and returns the text that's then on the screen.
 fn type_keys(edit state: App, keys: Str) -> Text {
