@@ -1,0 +1,51 @@
+import ./chart { Soil }
+import ./helpers { at, random_survey, survey_of }
+import ./puzzle { FieldNumber, Level }
+
+test "with no passes, the only advice is to fly one" {
+  known = survey_of("D#. .#. ...", [])
+  expect choose(known, Chart.start(known), true) == :fly(Line.through(3, at("A2"), :row))
+  expect choose(known, Chart.start(known), false) == :guess
+}
+
+test "a wrong mark is pointed out only once a pass shows it" {
+  before = survey_of("D#. .#. ...", [])
+  marks = Chart.start(before).filled([at("A3")], :dry)
+  expect choose(before, marks, true) is :fly(_)
+  expect choose(survey_of("D#. .#. ...", [("A3", :row)]), marks, true) == :wrong_marks([at("A3")])
+}
+
+test "a hint doesn't build on a guess, even a right one" {
+  known = survey_of("D#. .#. ...", [("A1", :row)])
+  expect choose(known, Chart.start(known).filled([at("B1")], :dry), true) is :fly(_)
+}
+
+test "a hint never repeats what's already marked" (seed: Int, soils: [Soil; 25]) {
+  (_, known) = random_survey(5, seed)
+  var marks = Chart.start(known)
+  settled = solver.settle(known, marks)
+  for index, plot in grid.plots(5) {
+    is_allowed = settled.soil[plot] == :unknown or soils[index] == settled.soil[plot]
+    if is_allowed { marks.soil[plot] = soils[index] }
+  }
+
+  if choose(known, marks, true) is :deduction(found) {
+    expect not found.plots.is_empty() and found.plots.all(plot => marks.soil[plot] == :unknown)
+  }
+}
+
+test "following the hints wins any field, in par" (level: Level, number: FieldNumber) {
+  set_time_limit(120s)
+  dealt = puzzle.deal(level, number)
+  var round = dealt.start()
+  while not round.is_watered {
+    match choose(round.survey, round.marks, round.charges_left() > 0) {
+      :deduction(found) => round.mark(found.plots, found.soil)
+      :fly(line) => _ = round.fly(line.plots[0], line.direction)
+      :ready_to_water => round.water()
+      :wrong_marks(_) | :guess => panic("the hints led astray")
+    }
+  }
+
+  expect round.is_won() and round.survey.passes.size == dealt.par()
+}
