@@ -2,6 +2,7 @@
 import ./chart { Soil }
 import ./game { Game }
 import ./grid { Direction, Line, Plot, Side }
+import ./hint { Hint }
 import ./puzzle { FieldNumber, Level, Puzzle }
 import ./words
 
@@ -18,6 +19,8 @@ pub data App {
   direction: Direction = :row,
   message: Text = "",
   question: Question? = none,
+  hint: Hint? = none,
+  hints_taken: Size = 0,
 }
 
 pub fn App.new(dealt: Puzzle) -> App {
@@ -83,4 +86,25 @@ pub fn App.mark_cursor(edit self, soil: Soil) {
 // Marks every blank plot on the aimed line.
 pub fn App.fill_line(edit self, soil: Soil) {
   @game.mark(@game.marks.unknown_along(@aimed_line()), soil)
+}
+
+// Shows a hint, or carries out the one that's showing. It never spends any charge.
+pub fn App.ask_for_hint(edit self) {
+  shown = @hint else hint.choose(@game.survey, @game.marks, @game.charges_left() > 0)
+  if @hint is none {
+    @hint = shown
+    @hints_taken += 1
+    return @aim_at(shown)
+  }
+
+  match shown {
+    :deduction(found) => @game.mark(found.plots, found.soil)
+    :wrong_marks(plots) => @game.mark(plots, :unknown)
+    :fly(_) | :guess | :ready_to_water => @aim_at(shown)
+  }
+}
+
+fn App.aim_at(edit self, shown: Hint) {
+  if shown.line() is some(line) { (@cursor, @direction) = (line.plots[0], line.direction) }
+  if shown.plots().first() is some(plot) { @cursor = plot }
 }

@@ -18,6 +18,7 @@ pub const width = grid.max_side * plot_width + 1 + 2 * margin_width
 
 const bank_style = Style { color: :numbered(65) }
 pub const aim_style = Style { color: :cyan, bold: true }
+const hint_style = Style { color: :black, background: :numbered(213) }
 
 const crossed_tracks = "\u{2573}"
 
@@ -161,7 +162,10 @@ fn draw_total(edit frame: Frame, state: App, pass: Pass) {
 fn draw_plot(edit frame: Frame, state: App, plot: Plot) {
   Point { x, y } = center(plot)
   look = plot_look(state.game, plot)
-  if plot == state.cursor and not state.game.is_watered {
+  if state.hint is some(shown) and shown.plots().has(plot) {
+    (open, close) = if plot == state.cursor { ("[", "]") } else { ("(", ")") }
+    frame.put(x - 1, y, open + look.symbol + close, hint_style)
+  } else if plot == state.cursor and not state.game.is_watered {
     frame.put(x - 1, y, "[{look.symbol}]", Style { color: :black, background: :cyan })
   } else {
     frame.put(x - 1, y, " {look.symbol} ", look.style)

@@ -4,7 +4,15 @@ import extra/tui { Key }
 import ./app { App, Question }
 
 pub fn press(edit state: App, key: Key) {
+  before = copy state.game
   state.message.clear()
+  dispatch(edit state, key)
+
+  // A hint stays while the player looks around, and goes once it may be out of date.
+  if state.game != before { state.hint = none }
+}
+
+fn dispatch(edit state: App, key: Key) {
   if state.question.take() is some(question) { return answer(edit state, question, key) }
   match key {
     :char('q') if state.is_under_way() => state.question = :quit
@@ -40,6 +48,7 @@ fn play(edit state: App, key: Key) {
     :char('O') => state.fill_line(:wet)
     :backspace | :delete => state.mark_cursor(:unknown)
     :char('u') => state.game.undo()
+    :char('h') => state.ask_for_hint()
     :char('w') => state.question = :water
     else => {}
   }
@@ -50,7 +59,14 @@ pub fn legend(state: App) -> List<List<(Str, Str)>> {
   if state.question is not none { return [[("y", "yes"), ("other keys", "go back")]] }
   if state.game.is_watered { return [[("q", "quit")]] }
   [
-    [("arrows", "move"), ("Tab", "turn"), ("Enter", "fly"), ("w", "water"), ("q", "quit")],
+    [
+      ("arrows", "move"),
+      ("Tab", "turn"),
+      ("Enter", "fly"),
+      ("h", "hint"),
+      ("w", "water"),
+      ("q", "quit"),
+    ],
     [("x", "dry"), ("o", "wet"), ("Space", "cycle"), ("X O", "fill the line"), ("u", "undo")],
   ]
 }

@@ -28,6 +28,24 @@ pub spec fn Hint.is_true_of(self, marks: Chart, paddy: Field) -> Bool {
   }
 }
 
+// Returns the plots that a hint is about.
+pub fn Hint.plots(self) -> List<Plot> {
+  match self {
+    :wrong_marks(plots) => plots
+    :deduction(found) => found.plots
+    :fly(_) | :guess | :ready_to_water => []
+  }
+}
+
+// Returns the line that a hint asks the player to look at.
+pub fn Hint.line(self) -> Line? {
+  match self {
+    :fly(line) => line
+    :deduction(Deduction { reason: :direct(:total(pass)), .. }) => pass.line
+    else => none
+  }
+}
+
 pub fn choose(known: Survey, marks: Chart, can_fly: Bool) -> Hint {
   // Whatever the marks are, a hint is true of every field that fits the passes bought so far.
   claim every paddy: Field {

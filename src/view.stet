@@ -4,6 +4,7 @@ import extra/tui { Color, Run, Style }
 import ./app { App, Question }
 import ./board
 import ./controls
+import ./explain
 import ./game { Game, Outcome }
 import ./grid { Direction, Line }
 import ./words
@@ -36,8 +37,14 @@ fn title(state: App) {
 
 fn side_panel(state: App) {
   battery(state.game)
-  if state.game.is_watered { harvest(state.game) } else { lines_at_cursor(state) }
-  if state.question is some(question) { ask(state, question) } else { ui.text(state.message) }
+  if state.game.is_watered { harvest(state) } else { lines_at_cursor(state) }
+  if state.question is some(question) {
+    ask(state, question)
+  } else if state.message.is_empty() and state.hint is some(shown) {
+    ui.text(explain.hint_text(shown), style: Style { color: :magenta })
+  } else {
+    ui.text(state.message)
+  }
 }
 
 fn ask(state: App, question: Question) {
@@ -98,7 +105,8 @@ fn reading(round: Game, line: Line) -> Run {
   }
 }
 
-fn harvest(round: Game) {
+fn harvest(state: App) {
+  round = state.game
   (headline, color) = if round.is_won() {
     ("A perfect survey!", Color.green)
   } else {
@@ -115,5 +123,6 @@ fn harvest(round: Game) {
       ])
     }
   )
+  ui.text(words.score(round.survey.passes.size, state.par, state.hints_taken))
   ui.text("The farmer says: \"{words.farmer_says(round)}\"")
 }

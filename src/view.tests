@@ -1,5 +1,8 @@
 // A Session runs the view with no terminal.
+import extra/tui { Key }
 import ./helpers { field_of }
+import ./hint { Hint }
+import ./puzzle
 
 const up = "\x1b[A"
 const down = "\x1b[B"
@@ -76,4 +79,40 @@ test "the right marks win" {
 
 test "quitting asks first if passes would be lost" {
   expect screen_after("\rq").contains("Quit, and leave")
+}
+
+test "a hint aims the drone, but doesn't fly it" {
+  screen = screen_after("hh")
+  expect screen.contains("▸ ─ row 2") and screen.contains("6 of 6 passes left")
+}
+
+test "a hint points at its plots, stays while the cursor moves, and marks them if asked again" {
+  expect screen_after("|\rh{right}").contains("│( )│[ ]│")
+  expect screen_after("|\rh{right}").contains("Column A has 1 dry plot")
+  expect screen_after("|\rhh{up}") == screen_after("|\rO")
+}
+
+test "hints and passes are counted at the end" {
+  expect screen_after("|\rhhhwy").contains("You flew 1 pass, 3 under par, and")
+  expect screen_after("|\rhhhwy").contains("2 hints.")
+}
+
+test "every hint on the way to a win fits the screen" (number: puzzle.FieldNumber) {
+  set_time_limit(120s)
+  var state = App.new(puzzle.deal(:delta, number))
+  while not state.game.is_watered {
+    expect not type_keys(edit state, "h").contains("…")
+    for key in keys_to_follow(state.hint else panic("no hint")) { controls.press(edit state, key) }
+  }
+
+  expect type_keys(edit state, "").contains("A perfect survey!")
+}
+
+fn keys_to_follow(shown: Hint) -> List<Key> {
+  match shown {
+    :fly(_) => [:enter]
+    :ready_to_water => [:char('w'), :char('y')]
+    :deduction(_) => [:char('h')]
+    :wrong_marks(_) | :guess => panic("the hints led astray")
+  }
 }

@@ -4,10 +4,12 @@ import ./grid { Line }
 
 pub const ditch_is_dry = "This plot's ditch is blocked, so it's certainly dry."
 
-fn capitalized(text: Str) -> Text { text[..1].upper_ascii() + text[1..] }
+pub fn capitalized(text: Str) -> Text { text[..1].upper_ascii() + text[1..] }
+
+pub fn dry_plots(count: Int) -> Text { count.with_noun("dry plot", "dry plots") }
 
 pub fn report(line: Line, total: Int) -> Text {
-  "{capitalized(line.name())} has {total.with_noun("dry plot", "dry plots")}."
+  "{capitalized(line.name())} has {dry_plots(total)}."
 }
 
 pub table refusal(reason: Refusal) -> Str {
@@ -29,6 +31,17 @@ pub table outcome(seen: Outcome) -> Str {
   :withered => "dry, and missed"
   :flooded  => "wet, and flooded"
   :healthy  => "wet, and left alone"
+}
+
+pub fn score(passes: Size, par: Size, hints: Size) -> Text {
+  margin = match (passes - par).sign() {
+    0 => "right on par"
+    1 => "{passes - par} over par"
+    else => "{par - passes} under par"
+  }
+
+  help = if hints == 0 { "no hints" } else { hints.with_noun("hint", "hints") }
+  "You flew {passes.with_noun("pass", "passes")}, {margin}, and took {help}."
 }
 
 pub fn farmer_says(round: Game) -> Str {
