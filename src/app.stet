@@ -7,7 +7,7 @@ import ./puzzle { FieldNumber, Level, Puzzle }
 import ./words
 
 // Something that has to be answered before play goes on.
-pub type Question = water | quit
+pub type Question = water | new_field | quit
 
 pub data App {
   game: Game,

@@ -2,6 +2,7 @@
 import extra/term_ui as ui
 import extra/tui { Key }
 import ./app { App, Question }
+import ./puzzle { Level }
 
 pub fn press(edit state: App, key: Key) {
   before = copy state.game
@@ -17,6 +18,7 @@ fn dispatch(edit state: App, key: Key) {
   match key {
     :char('q') if state.is_under_way() => state.question = :quit
     :char('q') => ui.quit()
+    :char('n') => state.question = :new_field
     else => if not state.game.is_watered { play(edit state, key) }
   }
 }
@@ -25,7 +27,18 @@ fn dispatch(edit state: App, key: Key) {
 fn answer(edit state: App, question: Question, key: Key) {
   match question {
     :water => if key == :char('y') { state.game.water() }
+    :new_field => if chosen_level(key, state.level) is some(level) {
+      state = App.new(puzzle.deal(level, puzzle.random_number()))
+    }
     :quit => if key == :char('y') { ui.quit() }
+  }
+}
+
+fn chosen_level(key: Key, current: Level) -> Level? {
+  match key {
+    :enter => current
+    :char(char) => Level.all.get(Int(try char.to_digit(10)) - 1)
+    else => none
   }
 }
 
@@ -55,9 +68,19 @@ fn play(edit state: App, key: Key) {
 }
 
 // Returns the keys that work now and what they do, in rows for the bottom of the screen.
-pub fn legend(state: App) -> List<List<(Str, Str)>> {
+pub fn legend(state: App) -> List<List<(Text, Text)>> {
+  if state.question == :new_field {
+    return [
+      [
+        ("1-{Level.all.size}", "choose a level"),
+        ("Enter", "same level"),
+        ("other keys", "go back"),
+      ],
+    ]
+  }
+
   if state.question is not none { return [[("y", "yes"), ("other keys", "go back")]] }
-  if state.game.is_watered { return [[("q", "quit")]] }
+  if state.game.is_watered { return [[("n", "new field"), ("q", "quit")]] }
   [
     [
       ("arrows", "move"),
@@ -65,6 +88,7 @@ pub fn legend(state: App) -> List<List<(Str, Str)>> {
       ("Enter", "fly"),
       ("h", "hint"),
       ("w", "water"),
+      ("n", "new"),
       ("q", "quit"),
     ],
     [("x", "dry"), ("o", "wet"), ("Space", "cycle"), ("X O", "fill the line"), ("u", "undo")],

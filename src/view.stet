@@ -37,6 +37,7 @@ fn title(state: App) {
 
 fn side_panel(state: App) {
   battery(state.game)
+  if state.question == :new_field { return ask(state, :new_field) }
   if state.game.is_watered { harvest(state) } else { lines_at_cursor(state) }
   if state.question is some(question) {
     ask(state, question)
@@ -50,6 +51,7 @@ fn side_panel(state: App) {
 fn ask(state: App, question: Question) {
   text = match question {
     :water => words.water_question(state.game)
+    :new_field => words.new_field_question(state.is_under_way())
     :quit => "Quit, and leave this field unwatered?"
   }
 

@@ -116,3 +116,15 @@ fn keys_to_follow(shown: Hint) -> List<Key> {
     :wrong_marks(_) | :guess => panic("the hints led astray")
   }
 }
+
+test "n deals a fresh field at the chosen level" {
+  var state = small_app()
+  expect type_keys(edit state, "\rhn").contains("Give up this field")
+  expect type_keys(edit state, "3").contains("valley field")
+  expect state == App.new(puzzle.deal(:valley, state.number))
+  expect type_keys(edit state, "wyn\r").contains("18 of 18 passes left")
+}
+
+test "a level that doesn't exist leaves the field alone" {
+  expect screen_after("n" + each("0", "5", "x", "\x1b")) == screen_after("")
+}

@@ -1,6 +1,7 @@
 // What the game says to the player.
 import ./game { Game, Outcome, Refusal }
 import ./grid { Line }
+import ./puzzle { Level }
 
 pub const ditch_is_dry = "This plot's ditch is blocked, so it's certainly dry."
 
@@ -24,6 +25,22 @@ pub fn water_question(round: Game) -> Text {
   question = "Water the {marked.with_noun("plot", "plots")} marked dry, and end the round?"
   if unmet == 0 { return question }
   "{question} {unmet.with_noun("total doesn't", "totals don't")} agree with your marks."
+}
+
+pub fn new_field_question(is_under_way: Bool) -> Text {
+  var text = if is_under_way {
+    "Give up this field for a new one?\n"
+  } else {
+    "Which field next?\n"
+  }
+
+  for index, level in Level.all {
+    text.add(
+      "\n{index + 1}  {level.name.pad_end(8)} {level.side} by {level.side}, {level.allowance} passes"
+    )
+  }
+
+  text
 }
 
 pub table outcome(seen: Outcome) -> Str {
