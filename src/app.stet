@@ -19,12 +19,19 @@ pub data App {
   direction: Direction = :row,
   message: Text = "",
   question: Question? = none,
+  is_help_open: Bool = false,
   hint: Hint? = none,
   hints_taken: Size = 0,
 }
 
 pub fn App.new(dealt: Puzzle) -> App {
-  App { game: dealt.start(), level: dealt.level, number: dealt.number, par: dealt.par() }
+  App {
+    game: dealt.start(),
+    level: dealt.level,
+    number: dealt.number,
+    par: dealt.par(),
+    message: words.welcome,
+  }
 }
 
 // Returns whether leaving now would lose any passes.

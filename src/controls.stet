@@ -14,10 +14,16 @@ pub fn press(edit state: App, key: Key) {
 }
 
 fn dispatch(edit state: App, key: Key) {
+  if state.is_help_open {
+    state.is_help_open = false
+    return
+  }
+
   if state.question.take() is some(question) { return answer(edit state, question, key) }
   match key {
     :char('q') if state.is_under_way() => state.question = :quit
     :char('q') => ui.quit()
+    :char('?') => state.is_help_open = true
     :char('n') => state.question = :new_field
     else => if not state.game.is_watered { play(edit state, key) }
   }
@@ -69,6 +75,7 @@ fn play(edit state: App, key: Key) {
 
 // Returns the keys that work now and what they do, in rows for the bottom of the screen.
 pub fn legend(state: App) -> List<List<(Text, Text)>> {
+  if state.is_help_open { return [[("any key", "go back")]] }
   if state.question == :new_field {
     return [
       [
@@ -89,6 +96,7 @@ pub fn legend(state: App) -> List<List<(Text, Text)>> {
       ("h", "hint"),
       ("w", "water"),
       ("n", "new"),
+      ("?", "help"),
       ("q", "quit"),
     ],
     [("x", "dry"), ("o", "wet"), ("Space", "cycle"), ("X O", "fill the line"), ("u", "undo")],

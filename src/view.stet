@@ -7,25 +7,47 @@ import ./controls
 import ./explain
 import ./game { Game, Outcome }
 import ./grid { Direction, Line }
+import ./help
 import ./words
+
+const least_columns = 80
+const least_rows = 24
 
 const muted = Style { dim: true }
 
 // This runs again after every key or timer, so the state may change only inside a handler.
 pub fn show(edit state: App) {
-  title(state)
-  ui.row(height: :fill, gap: 1, padding: (0, 1), () => {
-    ui.canvas(width: :fixed(board.width), (edit frame) => board.draw(edit frame, state))
-    ui.column(width: :fill, gap: 1, () => side_panel(state))
+  ui.with_size((columns, rows) => {
+    // Play waits while the field can't be seen, so that no charge is spent blindly.
+    if columns < least_columns or rows < least_rows {
+      ui.text(
+        "Please make the window at least {least_columns} by {least_rows}, or press q to quit."
+      )
+      if ui.is_pressed(:char('q')) { ui.quit() }
+      return
+    }
+
+    whole_screen(state)
+    ui.on_event(event => {
+      :key(key, :plain) = event else return false
+      controls.press(edit state, key)
+      true
+    })
   })
+}
+
+fn whole_screen(state: App) {
+  title(state)
+  if state.is_help_open {
+    help.show()
+  } else {
+    ui.row(height: :fill, gap: 1, padding: (0, 1), () => {
+      ui.canvas(width: :fixed(board.width), (edit frame) => board.draw(edit frame, state))
+      ui.column(width: :fill, gap: 1, () => side_panel(state))
+    })
+  }
 
   key_legend(state)
-
-  ui.on_event(event => {
-    :key(key, :plain) = event else return false
-    controls.press(edit state, key)
-    true
-  })
 }
 
 fn title(state: App) {

@@ -128,3 +128,16 @@ test "n deals a fresh field at the chosen level" {
 test "a level that doesn't exist leaves the field alone" {
   expect screen_after("n" + each("0", "5", "x", "\x1b")) == screen_after("")
 }
+
+test "the help fits the screen, and any key closes it" {
+  screen = screen_after("?")
+  expect screen.contains("start a new field, or quit") and not screen.contains("…")
+  expect screen_after("?\r") == screen_after("")
+}
+
+test "a small window is asked to grow, and play waits" {
+  var state = small_app(), session = ui.Session.new(each((79, 24), (80, 23), (30, 5)))
+  session.send_keys("\r")
+  frame = session.render((edit provider) => with ui.View = edit provider { show(edit state) })
+  expect frame.text().contains("Please make the window") and state == small_app()
+}

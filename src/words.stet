@@ -3,6 +3,9 @@ import ./game { Game, Outcome, Refusal }
 import ./grid { Line }
 import ./puzzle { Level }
 
+pub const welcome = "Dryness spreads side to side from each blocked ditch ◆. Fly passes to count "
+  + "the dry plots, mark them with x, and press w to water them.\n\nPress ? for the rules."
+
 pub const ditch_is_dry = "This plot's ditch is blocked, so it's certainly dry."
 
 pub fn capitalized(text: Str) -> Text { text[..1].upper_ascii() + text[1..] }
