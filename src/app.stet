@@ -22,6 +22,8 @@ pub data App {
   is_help_open: Bool = false,
   hint: Hint? = none,
   hints_taken: Size = 0,
+  // The plots that the drone has yet to be drawn over. The total is known already, so play goes on.
+  flight_path: List<Plot> = [],
 }
 
 pub fn App.new(dealt: Puzzle) -> App {
@@ -69,7 +71,13 @@ pub fn App.fly(edit self) {
     return
   }
 
-  @message = words.report(@aimed_line(), total)
+  line = @aimed_line()
+  @message = words.report(line, total)
+  @flight_path = if line.direction is :rising { line.plots.reversed() } else { line.plots }
+}
+
+pub fn App.advance_drone(edit self) {
+  if not @flight_path.is_empty() { @flight_path.remove(0) }
 }
 
 // Giving a plot the mark that it already has clears it.

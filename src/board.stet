@@ -87,6 +87,10 @@ pub fn draw(edit frame: Frame, state: App) {
   if not state.game.is_watered { draw_track(edit frame, state.aimed_line(), aim_style) }
   for pass in passes { draw_total(edit frame, state, pass) }
   for plot in grid.plots(state.side()) { draw_plot(edit frame, state, plot) }
+  if state.flight_path.first() is some(plot) {
+    Point { x, y } = center(plot)
+    frame.put(x - 1, y, "o+o", Style { bold: true, reverse: true })
+  }
 }
 
 fn draw_banks(edit frame: Frame, side: Side) {

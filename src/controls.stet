@@ -7,6 +7,7 @@ import ./puzzle { Level }
 pub fn press(edit state: App, key: Key) {
   before = copy state.game
   state.message.clear()
+  state.flight_path.clear()
   dispatch(edit state, key)
 
   // A hint stays while the player looks around, and goes once it may be out of date.

@@ -13,6 +13,8 @@ import ./words
 const least_columns = 80
 const least_rows = 24
 
+const time_over_plot = 60ms
+
 const muted = Style { dim: true }
 
 // This runs again after every key or timer, so the state may change only inside a handler.
@@ -28,6 +30,10 @@ pub fn show(edit state: App) {
     }
 
     whole_screen(state)
+    if not state.flight_path.is_empty() and ui.every("drone", time_over_plot) {
+      state.advance_drone()
+    }
+
     ui.on_event(event => {
       :key(key, :plain) = event else return false
       controls.press(edit state, key)

@@ -141,3 +141,15 @@ test "a small window is asked to grow, and play waits" {
   frame = session.render((edit provider) => with ui.View = edit provider { show(edit state) })
   expect frame.text().contains("Please make the window") and state == small_app()
 }
+
+test "the drone crosses its line from left to right, and leaves" {
+  var state = small_app(), session = ui.Session.new((80, 24)), rows = List<Int?>()
+  session.send_keys("{down}{down}/\r")
+  for _ in 0..4 {
+    frame = session.render((edit provider) => with ui.View = edit provider { show(edit state) })
+    rows.push(frame.text().lines().find_where(line => line.contains("o+o")))
+    session.advance(time_over_plot)
+  }
+
+  expect rows == [8, 6, 4, none] and session.next_timeout() is none
+}
