@@ -153,6 +153,6 @@ fn harvest(state: App) {
       ])
     }
   )
-  ui.text(words.score(round.survey.passes.size, state.par, state.hints_taken))
+  ui.text(words.score(round, state.par, state.hints_taken))
   ui.text("The farmer says: \"{words.farmer_says(round)}\"")
 }

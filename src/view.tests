@@ -93,8 +93,13 @@ test "a hint points at its plots, stays while the cursor moves, and marks them i
 }
 
 test "hints and passes are counted at the end" {
-  expect screen_after("|\rhhhwy").contains("You flew 1 pass, 3 under par, and")
-  expect screen_after("|\rhhhwy").contains("2 hints.")
+  expect screen_after("|\rhhhwy").contains("You flew 1 pass, and took 2 hints.")
+}
+
+test "only a win is compared with par" {
+  expect screen_after("\r{right}x{down}x{down}x{right}xwy")
+    .contains("You flew 1 pass, 3 under par, and")
+  expect not screen_after("\rwy").contains("under par")
 }
 
 test "every hint on the way to a win fits the screen" (number: puzzle.FieldNumber) {

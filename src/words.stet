@@ -53,15 +53,19 @@ pub table outcome(seen: Outcome) -> Str {
   :healthy  => "wet, and left alone"
 }
 
-pub fn score(passes: Size, par: Size, hints: Size) -> Text {
+// Beating par means nothing with the wrong answer, so only a win is compared with it.
+pub fn score(round: Game, par: Size, hints: Size) -> Text {
+  passes = round.survey.passes.size
+  flown = "You flew {passes.with_noun("pass", "passes")}"
+  help = if hints == 0 { "no hints" } else { hints.with_noun("hint", "hints") }
+  if not round.is_won() { return "{flown}, and took {help}." }
   margin = match (passes - par).sign() {
     0 => "right on par"
     1 => "{passes - par} over par"
     else => "{par - passes} under par"
   }
 
-  help = if hints == 0 { "no hints" } else { hints.with_noun("hint", "hints") }
-  "You flew {passes.with_noun("pass", "passes")}, {margin}, and took {help}."
+  "{flown}, {margin}, and took {help}."
 }
 
 pub fn farmer_says(round: Game) -> Str {
