@@ -31,3 +31,14 @@ test listed {
   [0, 1, 2, 3]    => "A1, B1, C1 and D1"
   [0, 1, 2, 3, 4] => "A1, B1, C1 and 2 more"
 }
+
+test "a supposition can cut ground off on the way" {
+  known = survey_of("D.. #.. ##.", [("B1", :column), ("A3", :row)])
+  refutation = Refutation {
+    steps: [Step { plots: [at("A3"), at("B3")], soil: :wet, clue: :ditches }],
+    broken: :total(known.passes[1]),
+  }
+
+  expect consequences(refutation)
+    == "A3 and B3 would be cut off, and so wet. Then row 3 couldn't total 2."
+}

@@ -48,3 +48,11 @@ test "a level or a field that doesn't exist is refused" {
   Env.arguments = each(["--level", "ocean"], ["--field", "0"], ["--field", "1000000"])
   expect main() == 2
 }
+
+test "after a pass, q quits only if it's confirmed" {
+  run_as_written()
+  Stdin.after(1s, "\rqn")
+  Stdin.after(2s, "?")
+  Stdin.after(3s, " qy")
+  expect main() == 0 and Stdout.out.contains("Backspace")
+}

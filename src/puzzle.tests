@@ -1,3 +1,6 @@
+import ./grid { Plot }
+import ./helpers
+
 test "a player can buy the passes that determine a field" (level: Level, number: FieldNumber) {
   set_time_limit(120s)
   dealt = deal(level, number)
@@ -11,4 +14,43 @@ test "a player can buy the passes that determine a field" (level: Level, number:
 test "a field's number decides it" {
   expect deal(:terrace, 7) == deal(:terrace, 7)
   expect deal(:terrace, 7).truth != deal(:terrace, 8).truth
+}
+
+// A plain search over every way to fill a field, written from the brief. It shares nothing with the
+// solver, or with the claims' idea of a connected patch. It returns the sets of dry plots that fit.
+fn answers(known: Survey, dry: List<Plot>, undecided: [Plot]) -> List<List<Plot>> {
+  for pass in known.passes {
+    least = pass.line.plots.count(plot => dry.has(plot))
+    most = least + pass.line.plots.count(plot => undecided.has(plot))
+    if not (least <= pass.total <= most) { return [] }
+  }
+
+  [next, ..] = undecided else return if is_fed_by(known.ditches, dry) { [dry] } else { [] }
+  if_dry = answers(known, dry + [next], undecided[1..])
+  if known.ditches.has(next) { if_dry } else { if_dry + answers(known, dry, undecided[1..]) }
+}
+
+fn is_fed_by(ditches: [Plot], dry: [Plot]) -> Bool {
+  var fed = copy ditches
+  while dry.first_where(plot => not fed.has(plot) and is_beside(plot, fed)) is some(plot) {
+    fed.push(plot)
+  }
+
+  fed.size == dry.size
+}
+
+fn is_beside(plot: Plot, others: [Plot]) -> Bool {
+  others.any(
+    other => (plot - other).abs() == 8 or ((plot - other).abs() == 1 and plot / 8 == other / 8)
+  )
+}
+
+test "a plain search finds the true field, and no other" (is_larger: Bool, number: FieldNumber) {
+  set_time_limit(120s)
+  dealt = deal(if is_larger { :terrace } else { :nursery }, number)
+  expect answers(dealt.solution, [], grid.plots(dealt.level.side)) == [dealt.truth.dry.sorted()]
+}
+
+test "the plain search finds every answer when there are several" {
+  expect answers(helpers.survey_of("D# ..", []), [], grid.plots(2)).size == 7
 }

@@ -158,3 +158,37 @@ test "the drone crosses its line from left to right, and leaves" {
 
   expect rows == [8, 6, 4, none] and session.next_timeout() is none
 }
+
+test "a hint offers to clear a mark that the passes rule out" {
+  expect screen_after("{down}|\rxh").contains("Your passes rule out")
+  expect screen_after("{down}|\rxhh") == screen_after("{down}|\rxx")
+}
+
+test "a hint doesn't suggest a pass that the battery can't pay for" {
+  var state = App { ..small_app(), game: Game.new(field_of("D# .."), 0) }
+  expect type_keys(edit state, "h").contains("Fill in")
+}
+
+test "marking a blocked ditch says why nothing changed" {
+  expect screen_after("o").contains("This plot's ditch is blocked")
+}
+
+test "the farmer's verdict fits the mistakes" {
+  expect screen_after("X{down}X{down}Xwy").contains("The rice will")
+  expect screen_after("{right}|Xwy").contains("We saved most")
+  expect screen_after("wy").contains("It will be a thin")
+}
+
+test "no keys change the field, or let play go on after watering" (choices: List<u8>) {
+  keys = [up, down, left, right, "\t", "\r", "x", "o", "X", "O", " ", "u", "h", "?", "wy"]
+  var state = small_app(), watered: Game? = none
+  for choice in choices.first_items(60) {
+    _ = type_keys(edit state, keys[choice % keys.size])
+    expect watered is none or watered == state.game
+    if state.game.is_watered { watered = state.game }
+  }
+
+  state.game.water()
+  expect grid.plots(4).filter(plot => state.game.outcome(plot) is some(:saved | :withered))
+    == field_of("D#.. .#.. .##. ...D").dry.sorted()
+}
