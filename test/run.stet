@@ -1,18 +1,43 @@
-// Types into the built program, PROGRAM, on a terminal of its own, and checks what it draws.
-//
-// Keep this to starting, a key or two and quitting. Test whole screens with a ui.Session.
+// Wins a field of the largest size in the built program, PROGRAM, on a terminal of its own, by
+// doing as the hints say. The field is random, and a failure prints the screen, which has its
+// number.
 import exec
 import net
 import settings
 import tasks
 import extra/tui
 
-// Plays the program's output on `screen`, which is a terminal emulator, until that shows `text`.
-fn wait_for(terminal: net.Conn, edit screen: tui.Pane, text: Str) {
-  while not screen.frame(0).text().contains(text) {
+// Plays the program's output on `screen`, which is a terminal emulator, until that shows one of
+// these texts. Returns the one that it showed.
+fn wait_for(terminal: net.Conn, edit screen: tui.Pane, texts: [Str]) -> Text {
+  loop {
+    shown = screen.frame(0).text()
+    if texts.first_where(text => shown.contains(text)) is some(text) { return text }
     output = tasks.limit_waits(10s, () => terminal.next()) catch _ { none }
-    _ = screen.push(output else panic("it didn't show {text}, but {screen.frame(0).text()}"))
+    _ = screen.push(output else panic("it didn't show any of {texts}, but {shown}"))
   }
+}
+
+// Opens the help and closes it, so that nothing from before can be mistaken for the next answer.
+fn wait_for_quiet(terminal: net.Conn, edit screen: tui.Pane) {
+  terminal.add("?".bytes)
+  _ = wait_for(terminal, edit screen, ["any key"])
+  terminal.add("?".bytes)
+  _ = wait_for(terminal, edit screen, ["fill the line"])
+}
+
+fn follow_hints(terminal: net.Conn, edit screen: tui.Pane) {
+  fly = "I can't get any more"
+  done = "Your passes leave only"
+  for _ in 0..100 {
+    terminal.add("h".bytes)
+    advice = wait_for(terminal, edit screen, [fly, done, "must", "Suppose"])
+    if advice == done { return }
+    terminal.add(if advice == fly { "\r".bytes } else { "h".bytes })
+    wait_for_quiet(terminal, edit screen)
+  }
+
+  panic("there were more hints than plots and passes")
 }
 
 fn main() {
@@ -25,14 +50,17 @@ fn main() {
     input_permit: exec.any_input(),
   }
 
-  // To pass arguments, write "{program} ARG" in place of `program`.
   :started(child) = exec.start(program, options) else panic("it didn't start")
   terminal = Exec.stream(child, :input) else panic("it has no terminal")
   var screen = tui.Pane.new(80, 24, 0)
-  wait_for(terminal, edit screen, "row 1")
-  terminal.add("\t\r".bytes)
-  wait_for(terminal, edit screen, "Column A has")
-  terminal.add("qy".bytes)
+  _ = wait_for(terminal, edit screen, ["nursery field"])
+  terminal.add("n4".bytes)
+  _ = wait_for(terminal, edit screen, ["23 of 23 passes left"])
+  follow_hints(terminal, edit screen)
+  terminal.add("wy".bytes)
+  _ = wait_for(terminal, edit screen, ["A perfect survey!"])
+  _ = wait_for(terminal, edit screen, ["right on par"])
+  terminal.add("q".bytes)
 
   // Read to the end, since it can't end while the terminal's buffer is full.
   while tasks.limit_waits(10s, () => terminal.next()) is not none {}
