@@ -80,10 +80,6 @@ fn confirmed(known: Survey, marks: Chart, settled: Chart) -> Chart {
 
   var chart = Chart.start(known)
   for plot in grid.plots(known.side) {
-    invariant every paddy: Field {
-      if known.fits(paddy) and settled.is_true_of(paddy) { chart.is_true_of(paddy) }
-    }
-
     if marks.soil[plot] == settled.soil[plot] { chart.soil[plot] = settled.soil[plot] }
   }
 

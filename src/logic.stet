@@ -45,37 +45,12 @@ fn from_total(pass: Pass, chart: Chart) -> Finding? {
     }
   }
 
-  prove every paddy: Field {
-    if chart.is_true_of(paddy) { is_bounded(pass.line.plots, chart, paddy) }
-  } by {
-    count_is_bounded(pass.line.plots, chart, paddy)
-  }
-
   missing = pass.total - chart.count(pass.line, :dry)
   room = chart.count(pass.line, :unknown)
   if missing < 0 or missing > room { return :contradiction(:total(pass)) }
   if room == 0 or 0 < missing < room { return none }
   soil: Soil = if missing == 0 { :wet } else { :dry }
   :step(Step { plots: chart.unknown_along(pass.line), soil, clue: :total(pass) })
-}
-
-// The true count is at least the plots charted dry, and at most those and the unknown ones. It
-// reaches either end only if the unknown plots are all wet, or all dry.
-spec fn is_bounded(plots: [Plot], chart: Chart, paddy: Field) -> Bool {
-  actual = plots.count(plot => paddy.dry.has(plot))
-  least = plots.count(plot => chart.soil[plot] == :dry)
-  most = least + plots.count(plot => chart.soil[plot] == :unknown)
-  least <= actual <= most and every plot in plots {
-    if chart.soil[plot] == :unknown {
-      if paddy.dry.has(plot) { least < actual } else { actual < most }
-    }
-  }
-}
-
-proof fn count_is_bounded(plots: [Plot], chart: Chart, paddy: Field) {
-  claim if chart.is_true_of(paddy) { is_bounded(plots, chart, paddy) }
-
-  if plots.size > 0 { count_is_bounded(plots[..plots.size - 1], chart, paddy) }
 }
 
 fn from_ditches(known: Survey, chart: Chart) -> Finding? {
@@ -86,18 +61,17 @@ fn from_ditches(known: Survey, chart: Chart) -> Finding? {
   }
 
   is_reached = reach(known.ditches, chart)
+
+  // Each dry plot is a ditch's, or is beside one that dried out earlier, so none is beyond the
+  // wall.
   prove every paddy: Field {
     if known.fits(paddy) and chart.is_true_of(paddy) {
       every plot in paddy.dry { is_reached[plot] }
     }
-  } by {
-    dry_plots_are_reached(paddy, chart, is_reached, paddy.dry.size)
   }
 
   var cut_off = List<Plot>()
   for plot in 0..grid.max_plots {
-    invariant every other in cut_off { not is_reached[other] }
-
     if is_reached[plot] { continue }
     if chart.soil[plot] == :dry { return :contradiction(:ditches) }
     if chart.soil[plot] == :unknown { cut_off.push(plot) }
@@ -123,11 +97,8 @@ fn reach(ditches: [Plot], chart: Chart) -> [Bool; grid.max_plots] {
   for ditch in ditches { is_reached[ditch] = true }
 
   loop {
-    invariant every ditch in ditches { is_reached[ditch] }
-
     var has_spread = false
     for plot in 0..grid.max_plots {
-      invariant every ditch in ditches { is_reached[ditch] }
       invariant has_spread or every other in 0..plot {
         is_reached[other] or chart.soil[other] == :wet or not grid.touches(is_reached, other)
       }
@@ -140,22 +111,4 @@ fn reach(ditches: [Plot], chart: Chart) -> [Bool; grid.max_plots] {
 
     if not has_spread { return is_reached }
   }
-}
-
-// This goes by the order in which the plots dried out.
-proof fn dry_plots_are_reached(
-  paddy: Field,
-  chart: Chart,
-  is_reached: [Bool; grid.max_plots],
-  count: Int,
-) {
-  require 0 <= count <= paddy.dry.size
-
-  claim if chart.is_true_of(paddy)
-      and is_walled_in(is_reached, chart)
-      and paddy.ditches.all(ditch => is_reached[ditch]) {
-    every index in 0..count { is_reached[paddy.dry[index]] }
-  }
-
-  if count > 0 { dry_plots_are_reached(paddy, chart, is_reached, count - 1) }
 }

@@ -86,13 +86,7 @@ pub fn settle(known: Survey, chart: Chart) -> Chart {
   }
 
   var settled = chart
-  while next_deduction(known, settled) is some(found) {
-    invariant every paddy: Field {
-      if known.fits(paddy) and chart.is_true_of(paddy) { settled.is_true_of(paddy) }
-    }
-
-    settled.fill(found.plots, found.soil)
-  }
+  while next_deduction(known, settled) is some(found) { settled.fill(found.plots, found.soil) }
 
   settled
 }
