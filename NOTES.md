@@ -14,3 +14,21 @@
 5. A hint uses only the passes that I've bought, and is never wrong, even if my marks are.
 6. I never fly more passes than the battery allows, and never pay twice for the same line.
 7. The farmer waters exactly the plots that I marked dry, and I win only if those are the dry ones.
+
+## Other rules that a player would notice
+- The number of dry plots in the whole field is never told. Patches may merge.
+- The battery has three to five passes more than par. Passes that are chosen badly can still leave
+  a field undecided, and then the player has to guess.
+- A corner plot is a diagonal by itself, and can be flown like any other.
+- A blank plot isn't watered, so marking plots wet is optional.
+- A total agrees as soon as that many plots on its line are marked dry. It clashes if more are, or
+  if too few blank plots are left to reach it.
+- A blocked ditch's plot starts marked dry, and can't be changed.
+- Undo takes back marks, and never a pass.
+- Hints are free, but are counted at the end. They never fly a pass.
+- A hint follows a supposition for at most two steps, so it can miss what a longer argument shows.
+  No field needs more than that with the passes that the hints suggest.
+- A hint builds on a mark only if it can deduce that mark itself.
+- Watering always asks first, and quitting does if a pass has been flown in an unfinished round.
+- Only a win is compared with par. Nothing is saved between runs.
+- In a window smaller than 80 by 24, play waits, and q quits without asking.
