@@ -1,23 +1,11 @@
-// A Session runs the view with no terminal.
 import extra/tui { Key }
 import ./helpers { field_of }
 import ./hint { Hint }
 import ./puzzle
-
-const up = "\x1b[A"
-const down = "\x1b[B"
-const right = "\x1b[C"
-const left = "\x1b[D"
+import ./screens { down, left, right, type_keys, up }
 
 fn small_app() -> App {
   App { game: Game.new(field_of("D#.. .#.. .##. ...D"), 6), level: :nursery, number: 1, par: 4 }
-}
-
-// Types these keys, and returns the text that's then on the screen.
-fn type_keys(edit state: App, keys: Str) -> Text {
-  var session = ui.Session.new((80, 24))
-  session.send_keys(keys)
-  session.render((edit provider) => with ui.View = edit provider { show(edit state) }).text()
 }
 
 fn screen_after(keys: Str) -> Text {

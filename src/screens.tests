@@ -1,0 +1,91 @@
+// Lets tests type at the game, and read its screen as a player does. The reading goes by the
+// letters and numbers that are shown around the field, and shares no geometry with the code that
+// draws it.
+import extra/term_ui as ui
+import extra/tui { Frame }
+import ./app { App }
+import ./grid { Direction }
+import ./view
+
+pub const up = "\x1b[A"
+pub const down = "\x1b[B"
+pub const right = "\x1b[C"
+pub const left = "\x1b[D"
+
+// Types these keys, and returns what's then on the screen. A Session needs no terminal.
+pub fn frame_after(edit state: App, keys: Str) -> Frame {
+  var session = ui.Session.new((80, 24))
+  session.send_keys(keys)
+  session.render((edit provider) => with ui.View = edit provider { view.show(edit state) })
+}
+
+pub fn type_keys(edit state: App, keys: Str) -> Text { frame_after(edit state, keys).text() }
+
+// A plot's row and column, counting from 0.
+pub data Place { row: Int, column: Int }
+
+// A number at the field's edge, the sign after it, and the plots that it seems to be about.
+pub data Total { direction: Direction, places: List<Place>, count: Int, sign: Char }
+
+// The part of the screen that's left of the side panel, from the column letters down.
+pub type Board { cells: List<List<Char>>, letter_xs: List<Int>, number_ys: List<Int> }
+
+pub fn Board.on(screen: Str) -> Board {
+  lines = screen.lines()
+  top = lines.find_where(line => line.contains("Battery")) else panic("no battery in {screen}")
+  width = lines[top].cut_text("Battery").0.size
+  cells =
+    lines[top..lines.size - 2].map(line => copy (line + " ".repeat(width)).char_list()[..width])
+
+  letter_xs = "ABCDEFGH".char_list().filter_map(letter => cells[0].find(letter))
+  number_ys = "12345678".char_list()
+    .filter_map(number => cells.find_where(row => row[1] == ' ' and row[2] == number))
+
+  Board { cells, letter_xs, number_ys }
+}
+
+pub fn places(side: Int) -> List<Place> {
+  List.filled_by(side * side, index => Place { row: index / side, column: index % side })
+}
+
+pub fn Board.totals(self) -> List<Total> {
+  var found = List<Total>()
+  for y, row in @cells {
+    for x, cell in row {
+      count = cell.to_digit(10) else continue
+      is_row_number = x < @letter_xs[0] and @number_ys.has(y)
+      if is_row_number { continue }
+
+      // A total that's short has no sign, so a bank or a track may show in its place.
+      sign = if row[x + 1] is '✓' | '!' { row[x + 1] } else { ' ' }
+      direction = @direction_of(x, y)
+      found.push(Total { direction, places: @places_beside(x, y, direction), count, sign })
+    }
+  }
+
+  found
+}
+
+// A diagonal's total has a slash before it. Any other is level with its row, or under its column.
+fn Board.direction_of(self, x: Int, y: Int) -> Direction {
+  match @cells[y][x - 1] {
+    '\u{2572}' => :falling
+    '\u{2571}' => :rising
+    else => if @number_ys.has(y) { :row } else { :column }
+  }
+}
+
+// A diagonal is traced from the joint of the banks that's nearest to its total.
+fn Board.places_beside(self, x: Int, y: Int, direction: Direction) -> List<Place> {
+  joint_xs = @letter_xs.map(center => center - 2) + @letter_xs.map(center => center + 2)
+  joint_x = joint_xs.min_by(joint => (joint - x).abs()) else panic("there are no columns")
+  places(@letter_xs.size).filter(place => {
+    (plot_x, plot_y) = (@letter_xs[place.column], @number_ys[place.row])
+    match direction {
+      :row => plot_y == y
+      :column => plot_x == x
+      :falling => plot_x - joint_x == 2 * (plot_y - y)
+      :rising => plot_x - joint_x == 2 * (y - plot_y)
+    }
+  })
+}
