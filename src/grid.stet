@@ -99,14 +99,31 @@ pub fn Line.through(side: Side, origin: Plot, direction: Direction) -> Line {
   Line { direction, plots: plots(side).filter(plot => direction.lane(plot) == lane) }
 }
 
+// Returns whether this is one of the field's lines, which is what aiming from any of its plots
+// gives.
+pub spec fn Line.is_whole(self, side: Side) -> Bool {
+  not @plots.is_empty() and every plot in @plots {
+    is_inside(side, plot) and Line.through(side, plot, @direction) == self
+  }
+}
+
+// So a line can't pass for a new one by being aimed from another plot.
+pub proof fn aimed_line_is_whole(side: Side, origin: Plot, direction: Direction) {
+  require is_inside(side, origin)
+  claim Line.through(side, origin, direction).is_whole(side)
+}
+
 // Returns each of a field's lines once.
 pub fn lines(side: Side) -> List<Line> {
+  claim every line in result { line.is_whole(side) }
+
   var found = List<Line>()
   for direction in Direction.all {
     var lanes = Set<Int>()
     for plot in plots(side) {
       if lanes.has(direction.lane(plot)) { continue }
       lanes.add(direction.lane(plot))
+      proof aimed_line_is_whole(side, plot, direction)
       found.push(Line.through(side, plot, direction))
     }
   }

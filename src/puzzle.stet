@@ -31,8 +31,11 @@ pub type Puzzle {
   truth: Field,
   solution: Survey,
 }
-  // Some set of passes within the allowance leaves only one answer.
-  claim @solution.passes.size <= @level.allowance and @solution.determines(@truth)
+  // Some set of passes that a player can buy leaves only one answer.
+  claim @solution.can_be_bought(@level.allowance) and @solution.determines(@truth)
+
+  // The field is the level's size, and its battery has three to five passes more than par.
+  claim @truth.side == @level.side and 3 <= @level.allowance - @solution.passes.size <= 5
 
 // The same level and number always give the same field.
 pub fn deal(level: Level, number: FieldNumber) -> Puzzle {
@@ -56,4 +59,21 @@ pub fn Puzzle.start(self) -> Game {
   claim result.is_played_on(@truth) and result.charges_left() >= @solution.passes.size
 
   Game.new(@truth, @level.allowance)
+}
+
+// Buys the solution's passes in a real round. Nothing calls this: it's here for its claim.
+pub fn Puzzle.is_decided_in_play(self) -> ProofOnly<Bool> {
+  // None is refused, and what the player has then been told leaves only one answer.
+  claim succeeds and result
+
+  var round = @start()
+  for index, pass in @solution.passes {
+    invariant round.is_played_on(@truth) and not round.is_watered
+    invariant round.allowance == @level.allowance
+      and round.survey.passes == @solution.passes[..index]
+
+    _ = round.fly(pass.line.plots[0], pass.line.direction)
+  }
+
+  proof_only(round.survey.determines(@truth))
 }

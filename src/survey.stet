@@ -18,6 +18,14 @@ pub fn Survey.pass_along(self, line: Line) -> read Pass? {
   @passes.first_where(pass => pass.line == line)
 }
 
+// Returns whether a player could buy just these passes, since each is a whole line of the field and
+// none is a repeat.
+pub spec fn Survey.can_be_bought(self, allowance: Size) -> Bool {
+  @passes.size <= allowance and every index, pass in @passes {
+    pass.line.is_whole(@side) and every earlier in 0..index { @passes[earlier].line != pass.line }
+  }
+}
+
 // Returns whether this could be the field that was surveyed.
 pub spec fn Survey.fits(self, paddy: Field) -> Bool {
   paddy.side == @side and paddy.ditches == @ditches and every pass in @passes { pass.fits(paddy) }
