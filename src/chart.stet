@@ -19,6 +19,10 @@ pub spec fn Chart.is_true_of(self, paddy: Field) -> Bool {
   }
 }
 
+pub spec fn Chart.has_dry(self, plots: [Plot]) -> Bool {
+  every plot in plots { @soil[plot] == :dry }
+}
+
 // Returns what's known before any pass. Nothing beyond the field's edge is dry.
 pub fn Chart.start(known: Survey) -> Chart {
   claim every plot: Plot { result.soil[plot] == starting_soil(known, plot) }
@@ -65,6 +69,16 @@ pub fn Chart.filled(self, plots: [Plot], soil: Soil) -> Chart {
 pub type Verdict = agrees | short | clashes
 
 pub fn Chart.verdict(self, pass: Pass) -> Verdict {
+  spec marked_dry = pass.line.plots.count(plot => @soil[plot] == :dry)
+  spec not_wet = pass.line.plots.count(plot => @soil[plot] != :wet)
+  claim (result == :agrees) == (marked_dry == pass.total)
+  claim (result == :clashes) == (marked_dry > pass.total or not_wet < pass.total)
+
+  // Marks that are right are never said to clash.
+  claim every paddy: Field {
+    if pass.fits(paddy) and @is_true_of(paddy) { result != :clashes }
+  }
+
   dry = @count(pass.line, :dry)
   if dry == pass.total { return :agrees }
   if dry < pass.total <= dry + @count(pass.line, :unknown) { :short } else { :clashes }

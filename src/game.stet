@@ -18,10 +18,14 @@ pub type Game {
   claim @survey.fits(@truth)
 
   // The battery is never overdrawn, and no line is paid for twice.
-  claim @survey.passes.size <= @allowance
-  claim every index, pass in @survey.passes {
-    every earlier in 0..index { @survey.passes[earlier].line != pass.line }
-  }
+  claim @survey.can_be_bought(@allowance)
+
+  // No pass is ever refunded, or has its total changed.
+  claim every method { (old @survey.passes).is_prefix_of(@survey.passes) }
+
+  // A blocked ditch's plot is always marked dry, however far back the marks are undone.
+  claim @marks.has_dry(@survey.ditches)
+  claim every earlier in @earlier_marks { earlier.has_dry(@survey.ditches) }
 
   // The field never changes after play begins, and nor does the allowance.
   claim every method { @truth == old @truth and @allowance == old @allowance }
@@ -41,11 +45,23 @@ pub fn Game.new(truth: Field, allowance: Size) -> Game {
 
 pub spec fn Game.is_played_on(self, paddy: Field) -> Bool { @truth == paddy }
 
-pub fn Game.charges_left(self) -> Size { @allowance - @survey.passes.size }
+pub fn Game.charges_left(self) -> Size {
+  claim result + @survey.passes.size == @allowance
+
+  @allowance - @survey.passes.size
+}
 
 pub type Refusal = round_over | already_flown | flat_battery
 
 pub fn Game.refusal(self, line: Line) -> Refusal? {
+  // The reason that's given is true.
+  claim match result {
+    some(:round_over) => @is_watered
+    some(:already_flown) => any pass in @survey.passes { pass.line == line }
+    some(:flat_battery) => @survey.passes.size == @allowance
+    none => true
+  }
+
   if @is_watered { return :round_over }
   if @survey.pass_along(line) is not none { return :already_flown }
   if @charges_left() == 0 { return :flat_battery }
@@ -54,6 +70,7 @@ pub fn Game.refusal(self, line: Line) -> Refusal? {
 
 // Buys the pass that goes through this plot, and returns its total. It fails with a Refusal.
 pub fn Game.fly(edit self, origin: Plot, direction: Direction) -> Size {
+  require grid.is_inside(@survey.side, origin)
   spec wanted = Line.through(old @truth.side, origin, direction)
   spec before = old @survey.passes
 
@@ -68,7 +85,10 @@ pub fn Game.fly(edit self, origin: Plot, direction: Direction) -> Size {
     self == old self
   }
 
+  claim @marks == old @marks and @is_watered == old @is_watered
+
   line = Line.through(@truth.side, origin, direction)
+  proof grid.aimed_line_is_whole(@truth.side, origin, direction)
   if @refusal(line) is some(reason) { fail reason }
   total = @truth.count_dry(line)
   @survey.passes.push(Pass { line, total })
@@ -77,6 +97,12 @@ pub fn Game.fly(edit self, origin: Plot, direction: Direction) -> Size {
 
 // Marks these plots, as one change to undo. A blocked ditch's plot stays marked dry.
 pub fn Game.mark(edit self, plots: [Plot], soil: Soil) {
+  claim @survey == old @survey and @is_watered == old @is_watered
+  claim every plot: Plot {
+    is_changed = plots.has(plot) and not @survey.ditches.has(plot) and not @is_watered
+    @marks.soil[plot] == if is_changed { soil } else { (old @marks).soil[plot] }
+  }
+
   changed = plots.filter(plot => @marks.soil[plot] != soil and not @survey.ditches.has(plot))
   if @is_watered or changed.is_empty() { return }
   @earlier_marks.push(@marks)
@@ -85,12 +111,14 @@ pub fn Game.mark(edit self, plots: [Plot], soil: Soil) {
 
 // Takes back the last change to the marks. A pass can't be taken back.
 pub fn Game.undo(edit self) {
+  claim @survey == old @survey and @is_watered == old @is_watered
+
   if not @is_watered and @earlier_marks.pop() is some(marks) { @marks = marks }
 }
 
 // Commits to the marks. The farmer waters the plots that are marked dry.
 pub fn Game.water(edit self) {
-  claim @is_watered and @marks == old @marks
+  claim @is_watered and @marks == old @marks and @survey == old @survey
 
   @is_watered = true
 }
