@@ -23,6 +23,10 @@ pub spec fn Chart.has_dry(self, plots: [Plot]) -> Bool {
   every plot in plots { @soil[plot] == :dry }
 }
 
+pub spec fn Chart.has_yet_to_settle(self, plots: [Plot]) -> Bool {
+  not plots.is_empty() and every plot in plots { @soil[plot] == :unknown }
+}
+
 // Returns what's known before any pass. Nothing beyond the field's edge is dry.
 pub fn Chart.start(known: Survey) -> Chart {
   claim every plot: Plot { result.soil[plot] == starting_soil(known, plot) }

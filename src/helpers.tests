@@ -33,6 +33,23 @@ pub fn field_of(picture: Str) -> Field {
 
 fn symbol(rows: [Str], plot: Plot) -> u8 { rows[grid.row_of(plot)][grid.column_of(plot)] }
 
+// Returns the ditches, and the plots in `through` that can be reached from them, side to side. It's
+// written from the brief, and shares nothing with the program's idea of a neighbor.
+pub fn fed_plots(ditches: [Plot], through: [Plot]) -> List<Plot> {
+  var fed = copy ditches
+  while through.first_where(plot => not fed.has(plot) and is_beside(plot, fed)) is some(plot) {
+    fed.push(plot)
+  }
+
+  fed
+}
+
+fn is_beside(plot: Plot, others: [Plot]) -> Bool {
+  others.any(
+    other => (plot - other).abs() == 8 or ((plot - other).abs() == 1 and plot / 8 == other / 8)
+  )
+}
+
 // Returns the survey that results from flying through each named plot in its direction.
 pub fn survey_of(picture: Str, flights: [(Str, Direction)]) -> Survey {
   paddy = field_of(picture)

@@ -46,10 +46,28 @@ pub fn Hint.line(self) -> Line? {
   }
 }
 
+// Returns whether a chart holds only what's given at the start, and marks that can't be wrong.
+pub spec fn is_fair_start(start: Chart, known: Survey, marks: Chart) -> Bool {
+  given = Chart.start(known)
+  (every plot: Plot {
+    start.soil[plot] == given.soil[plot] or start.soil[plot] == marks.soil[plot]
+  })
+    and every paddy: Field {
+      if known.fits(paddy) { start.is_true_of(paddy) }
+    }
+}
+
 pub fn choose(known: Survey, marks: Chart, can_fly: Bool) -> Hint {
   // Whatever the marks are, a hint is true of every field that fits the passes bought so far.
   claim every paddy: Field {
     if known.fits(paddy) { result.is_true_of(marks, paddy) }
+  }
+
+  // Its reasoning cites only those passes, and starts from marks that they show to be right.
+  claim if result is :deduction(found) {
+    any start: Chart {
+      is_fair_start(start, known, marks) and found.follows(known, start)
+    }
   }
 
   settled = solver.settle(known, Chart.start(known))
@@ -64,7 +82,10 @@ pub fn choose(known: Survey, marks: Chart, can_fly: Bool) -> Hint {
     return :ready_to_water
   }
 
-  if solver.next_deduction(known, confirmed(known, marks, settled)) is some(found) {
+  start = confirmed(known, marks, settled)
+  prove is_fair_start(start, known, marks)
+  if solver.next_deduction(known, start) is some(found) {
+    prove found.follows(known, start)
     return :deduction(found)
   }
 
@@ -74,6 +95,10 @@ pub fn choose(known: Survey, marks: Chart, can_fly: Bool) -> Hint {
 // Returns the marks that follow from the passes. Reasoning goes on from these, so that a hint
 // builds on what the player has found, and never on a guess.
 fn confirmed(known: Survey, marks: Chart, settled: Chart) -> Chart {
+  claim every plot: Plot {
+    result.soil[plot] == Chart.start(known).soil[plot] or result.soil[plot] == marks.soil[plot]
+  }
+
   claim every paddy: Field {
     if known.fits(paddy) and settled.is_true_of(paddy) { result.is_true_of(paddy) }
   }

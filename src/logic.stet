@@ -9,11 +9,41 @@ import ./survey { Pass, Survey }
 // What a conclusion rests on: one measured total, or the rule that dryness comes from a ditch.
 pub type Clue = total(Pass) | ditches
 
+// Returns whether the player has this clue.
+pub spec fn Clue.is_in(self, known: Survey) -> Bool {
+  match self {
+    :total(pass) => known.passes.has(pass)
+    :ditches => true
+  }
+}
+
+// Returns whether a field agrees with this one clue, whatever the survey's others say.
+pub spec fn Clue.allows(self, known: Survey, paddy: Field) -> Bool {
+  match self {
+    :total(pass) => pass.fits(paddy)
+    :ditches => paddy.ditches == known.ditches
+  }
+}
+
+pub spec fn Clue.is_broken_by(self, known: Survey, chart: Chart) -> Bool {
+  @is_in(known) and every paddy: Field { not (@allows(known, paddy) and chart.is_true_of(paddy)) }
+}
+
 // These plots, which were unknown, have this soil.
 pub data Step { plots: List<Plot>, soil: Soil, clue: Clue }
 
 pub spec fn Step.is_true_of(self, paddy: Field) -> Bool {
   @soil != :unknown and every plot in @plots { paddy.dry.has(plot) == (@soil == :dry) }
+}
+
+// Returns whether a step adds to the chart, and needs nothing but the chart and its own clue.
+pub spec fn Step.follows(self, known: Survey, chart: Chart) -> Bool {
+  @clue.is_in(known)
+    and @soil != :unknown
+    and chart.has_yet_to_settle(@plots)
+    and every paddy: Field {
+      if @clue.allows(known, paddy) and chart.is_true_of(paddy) { @is_true_of(paddy) }
+    }
 }
 
 pub type Finding = step(Step) | contradiction(Clue)
@@ -25,8 +55,16 @@ pub spec fn Finding.is_true_of(self, paddy: Field) -> Bool {
   }
 }
 
+pub spec fn Finding.follows(self, known: Survey, chart: Chart) -> Bool {
+  match self {
+    :step(step) => step.follows(known, chart)
+    :contradiction(clue) => clue.is_broken_by(known, chart)
+  }
+}
+
 // Returns what each clue has to say about the chart, leaving out those that say nothing.
 pub fn findings(known: Survey, chart: Chart) -> List<Finding> {
+  claim every finding in result { finding.follows(known, chart) }
   claim every paddy: Field {
     if known.fits(paddy) and chart.is_true_of(paddy) {
       every finding in result { finding.is_true_of(paddy) }
@@ -39,6 +77,7 @@ pub fn findings(known: Survey, chart: Chart) -> List<Finding> {
 }
 
 fn from_total(pass: Pass, chart: Chart) -> Finding? {
+  claim if result is some(:step(step)) { chart.has_yet_to_settle(step.plots) }
   claim every paddy: Field {
     if pass.fits(paddy) and chart.is_true_of(paddy) and result is some(finding) {
       finding.is_true_of(paddy)
@@ -54,18 +93,14 @@ fn from_total(pass: Pass, chart: Chart) -> Finding? {
 }
 
 fn from_ditches(known: Survey, chart: Chart) -> Finding? {
-  claim every paddy: Field {
-    if known.fits(paddy) and chart.is_true_of(paddy) and result is some(finding) {
-      finding.is_true_of(paddy)
-    }
-  }
+  claim if result is some(finding) { finding.follows(known, chart) }
 
   is_reached = reach(known.ditches, chart)
 
   // Each dry plot is a ditch's, or is beside one that dried out earlier, so none is beyond the
   // wall.
   prove every paddy: Field {
-    if known.fits(paddy) and chart.is_true_of(paddy) {
+    if paddy.ditches == known.ditches and chart.is_true_of(paddy) {
       every plot in paddy.dry { is_reached[plot] }
     }
   }

@@ -31,18 +31,7 @@ fn answers(known: Survey, dry: List<Plot>, undecided: [Plot]) -> List<List<Plot>
 }
 
 fn is_fed_by(ditches: [Plot], dry: [Plot]) -> Bool {
-  var fed = copy ditches
-  while dry.first_where(plot => not fed.has(plot) and is_beside(plot, fed)) is some(plot) {
-    fed.push(plot)
-  }
-
-  fed.size == dry.size
-}
-
-fn is_beside(plot: Plot, others: [Plot]) -> Bool {
-  others.any(
-    other => (plot - other).abs() == 8 or ((plot - other).abs() == 1 and plot / 8 == other / 8)
-  )
+  helpers.fed_plots(ditches, dry).size == dry.size
 }
 
 test "a plain search finds the true field, and no other" (is_larger: Bool, number: FieldNumber) {

@@ -11,6 +11,14 @@ const max_supposed_steps = 2
 // Steps that lead from a supposition to a clue that it breaks.
 pub data Refutation { steps: List<Step>, broken: Clue }
 
+// Returns whether each step follows from the chart and the steps before it, and the clue is then
+// broken.
+pub spec fn leads_to(steps: [Step], broken: Clue, known: Survey, chart: Chart) -> Bool {
+  first = steps.first() else return broken.is_broken_by(known, chart)
+  first.follows(known, chart)
+    and leads_to(steps[1..], broken, known, chart.filled(first.plots, first.soil))
+}
+
 pub type Reason = direct(Clue) | opposite_fails(Refutation)
 
 // These plots, which were unknown, have this soil.
@@ -20,8 +28,19 @@ pub spec fn Deduction.is_true_of(self, paddy: Field) -> Bool {
   @soil != :unknown and every plot in @plots { paddy.dry.has(plot) == (@soil == :dry) }
 }
 
+// Returns whether the reason that's given is a valid argument from this chart, and a short one.
+pub spec fn Deduction.follows(self, known: Survey, chart: Chart) -> Bool {
+  @soil != :unknown and chart.has_yet_to_settle(@plots) and match @reason {
+    :direct(clue) => Step { plots: @plots, soil: @soil, clue }.follows(known, chart)
+    :opposite_fails(Refutation { steps, broken }) => @plots.size == 1
+      and steps.size <= 2
+      and leads_to(steps, broken, known, chart.filled(@plots, @soil.opposite()))
+  }
+}
+
 // Returns the simplest deduction that adds to the chart.
 pub fn next_deduction(known: Survey, chart: Chart) -> Deduction? {
+  claim if result is some(found) { found.follows(known, chart) }
   claim every paddy: Field {
     if known.fits(paddy) and chart.is_true_of(paddy) and result is some(found) {
       found.is_true_of(paddy)
@@ -47,6 +66,8 @@ pub fn next_deduction(known: Survey, chart: Chart) -> Deduction? {
 
 fn rule_out(known: Survey, chart: Chart, plot: Plot, supposed: Soil, depth: Size) -> Deduction? {
   require supposed != :unknown
+  proved require chart.soil[plot] == :unknown and depth <= max_supposed_steps
+  claim if result is some(found) { found.follows(known, chart) }
   claim every paddy: Field {
     if known.fits(paddy) and chart.is_true_of(paddy) and result is some(found) {
       found.is_true_of(paddy)
@@ -60,6 +81,10 @@ fn rule_out(known: Survey, chart: Chart, plot: Plot, supposed: Soil, depth: Size
 // Looks for a contradiction within `depth` steps. It tries the steps in every order, so that
 // knowing more never makes it find less.
 fn refute(known: Survey, chart: Chart, depth: Size) -> Refutation? {
+  claim if result is some(found) {
+    found.steps.size <= depth and leads_to(found.steps, found.broken, known, chart)
+  }
+
   claim every paddy: Field {
     if known.fits(paddy) and chart.is_true_of(paddy) { result is none }
   }
