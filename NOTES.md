@@ -28,6 +28,8 @@
 - Hints are free, but are counted at the end. They never fly a pass.
 - A hint follows a supposition for at most two steps, so it can miss what a longer argument shows.
   No field needs more than that with the passes that the hints suggest.
+- A hint suggests the unflown line that crosses the most plots that it can't settle. It says to guess
+  only if the battery is flat or there's no such line, and says which.
 - A hint builds on a mark only if it can deduce that mark itself.
 - Watering always asks first, and quitting does if a pass has been flown in an unfinished round.
 - Only a win is compared with par. Nothing is saved between runs.

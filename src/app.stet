@@ -115,7 +115,7 @@ pub fn App.ask_for_hint(edit self) {
   match shown {
     :deduction(found) => @game.mark(found.plots, found.soil)
     :wrong_marks(plots) => @game.mark(plots, :unknown)
-    :fly(_) | :guess | :ready_to_water => @aim_at(shown)
+    :fly(_) | :guess(_) | :ready_to_water => @aim_at(shown)
   }
 }
 

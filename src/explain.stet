@@ -1,6 +1,6 @@
 // Puts a hint's reasoning into words.
 import ./grid { Plot }
-import ./hint { Hint }
+import ./hint { Hint, Obstacle }
 import ./logic { Clue, Step }
 import ./solver { Deduction, Refutation }
 import ./words { capitalized }
@@ -16,10 +16,16 @@ pub fn hint_text(shown: Hint) -> Text {
       "Your passes rule out what you've marked at {listed(plots)}. Press h to clear."
     :fly(line) => "I can't get any more from your passes. {capitalized(line.name())} crosses the "
       + "most unsettled plots, so try flying it."
-    :guess => "I can't get any more from your passes, and the battery is flat. Fill in the rest "
-      + "so that every total agrees, and press w."
+    :guess(obstacle) =>
+      "I can't get any more from your passes, and {excuse(obstacle)}. Fill in the "
+        + "rest so that every total agrees, and press w."
     :ready_to_water => "Your passes leave only one answer, and you've marked it. Press w to water."
   }
+}
+
+table excuse(obstacle: Obstacle) -> Str {
+  :flat_battery   => "the battery is flat"
+  :no_useful_line => "no other pass would help"
 }
 
 fn reasoning(found: Deduction) -> Text {

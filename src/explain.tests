@@ -1,4 +1,5 @@
 import ./chart { Chart, Soil }
+import ./game { Game }
 import ./helpers { at, fed_plots, random_survey, survey_of }
 import ./survey { Survey }
 
@@ -32,6 +33,16 @@ test "a step that needs another comes after it" {
     == "Suppose A2 were wet. Column A would make A1 and A4 dry. Row 1 would make B1, C1 and D1 wet. "
       + "Then a dry plot would be cut off from every blocked ditch. So A2 must be dry. "
       + "Press h to mark."
+}
+
+test "a hint doesn't blame the battery when no pass would help" {
+  // The plots around the ditches could be dry the other way round, and every total would be the
+  // same.
+  paddy = helpers.field_of(".#.. .DD# #DD. ..#.")
+  var round = Game.new(paddy, 23)
+  for line in grid.lines(4) { _ = round.fly(line.plots[0], line.direction) }
+  expect hint_for(round.survey, "A1 D1 A4 D4")
+    .starts_with("I can't get any more from your passes, and no other pass would help.")
 }
 
 test listed {

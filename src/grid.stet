@@ -116,11 +116,27 @@ pub proof fn aimed_line_is_whole(side: Side, origin: Plot, direction: Direction)
 // Returns each of a field's lines once.
 pub fn lines(side: Side) -> List<Line> {
   claim every line in result { line.is_whole(side) }
+  claim every line: Line {
+    if line.is_whole(side) { result.has(line) }
+  }
 
   var found = List<Line>()
-  for direction in Direction.all {
+  for done, direction in Direction.all {
+    invariant every line in found { line.is_whole(side) }
+    invariant every earlier in Direction.all[..done] {
+      every origin in plots(side) { found.has(Line.through(side, origin, earlier)) }
+    }
+
+    spec before = found
     var lanes = Set<Int>()
-    for plot in plots(side) {
+    for index, plot in plots(side) {
+      invariant every line in found { line.is_whole(side) }
+      invariant every line in before { found.has(line) }
+      invariant every origin in plots(side)[..index] { lanes.has(direction.lane(origin)) }
+      invariant every origin: Plot {
+        if lanes.has(direction.lane(origin)) { found.has(Line.through(side, origin, direction)) }
+      }
+
       if lanes.has(direction.lane(plot)) { continue }
       lanes.add(direction.lane(plot))
       proof aimed_line_is_whole(side, plot, direction)

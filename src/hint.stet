@@ -6,25 +6,28 @@ import ./solver { Deduction }
 import ./survey { Survey }
 import ./surveyor
 
+// Why there's no pass to suggest.
+pub type Obstacle = flat_battery | no_useful_line
+
 pub type Hint =
   | wrong_marks(List<Plot>)
   | deduction(Deduction)
   // Nothing more could be deduced, and this line is worth flying.
   | fly(Line)
-  // Nothing more could be deduced, and the battery is flat.
-  | guess
+  // Nothing more could be deduced, and there's nothing to fly.
+  | guess(Obstacle)
   | ready_to_water
 
 pub spec fn Hint.is_true_of(self, marks: Chart, paddy: Field) -> Bool {
   match self {
-    :wrong_marks(plots) => every plot in plots {
+    :wrong_marks(plots) => not plots.is_empty() and every plot in plots {
       marks.soil[plot] == if paddy.dry.has(plot) { :wet } else { :dry }
     }
     :deduction(found) => found.is_true_of(paddy)
     :ready_to_water => every plot in grid.plots(paddy.side) {
       (marks.soil[plot] == :dry) == paddy.dry.has(plot)
     }
-    :fly(_) | :guess => true
+    :fly(_) | :guess(_) => true
   }
 }
 
@@ -33,7 +36,7 @@ pub fn Hint.plots(self) -> List<Plot> {
   match self {
     :wrong_marks(plots) => plots
     :deduction(found) => found.plots
-    :fly(_) | :guess | :ready_to_water => []
+    :fly(_) | :guess(_) | :ready_to_water => []
   }
 }
 
@@ -70,6 +73,15 @@ pub fn choose(known: Survey, marks: Chart, can_fly: Bool) -> Hint {
     }
   }
 
+  // It suggests only a pass that can be bought, and gives up only for the reason that it gives.
+  spec deduced = solver.settle(known, Chart.start(known))
+  claim match result {
+    :fly(line) => can_fly and surveyor.is_best_line(line, known, deduced)
+    :guess(:flat_battery) => not can_fly
+    :guess(:no_useful_line) => can_fly and surveyor.has_no_useful_line(known, deduced)
+    :wrong_marks(_) | :deduction(_) | :ready_to_water => true
+  }
+
   settled = solver.settle(known, Chart.start(known))
   plots = grid.plots(known.side)
   wrong = plots.filter(
@@ -89,7 +101,12 @@ pub fn choose(known: Survey, marks: Chart, can_fly: Bool) -> Hint {
     return :deduction(found)
   }
 
-  if can_fly and surveyor.suggest_line(known, settled) is some(line) { :fly(line) } else { :guess }
+  if not can_fly { return :guess(:flat_battery) }
+  if surveyor.suggest_line(known, settled) is some(line) {
+    :fly(line)
+  } else {
+    :guess(:no_useful_line)
+  }
 }
 
 // Returns the marks that follow from the passes. Reasoning goes on from these, so that a hint

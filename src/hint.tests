@@ -1,3 +1,4 @@
+import random
 import ./chart { Soil }
 import ./helpers { at, random_survey, survey_of }
 import ./puzzle { FieldNumber, Level }
@@ -5,7 +6,7 @@ import ./puzzle { FieldNumber, Level }
 test "with no passes, the only advice is to fly one" {
   known = survey_of("D#. .#. ...", [])
   expect choose(known, Chart.start(known), true) == :fly(Line.through(3, at("A2"), :row))
-  expect choose(known, Chart.start(known), false) == :guess
+  expect choose(known, Chart.start(known), false) == :guess(:flat_battery)
 }
 
 test "a wrong mark is pointed out only once a pass shows it" {
@@ -43,9 +44,45 @@ test "following the hints wins any field, in par" (level: Level, number: FieldNu
       :deduction(found) => round.mark(found.plots, found.soil)
       :fly(line) => _ = round.fly(line.plots[0], line.direction)
       :ready_to_water => round.water()
-      :wrong_marks(_) | :guess => panic("the hints led astray")
+      :wrong_marks(_) | :guess(_) => panic("the hints led astray")
     }
   }
 
   expect round.is_won() and round.survey.passes.size == dealt.par()
+}
+
+test "after a bad start, the hints lead to a win or a flat battery" (level: Level, seed: Int) {
+  set_time_limit(120s)
+  var rng = random.new(seed)
+  var round = puzzle.deal(level, rng.between(1, 999_999)).start()
+  for line in rng.sample(grid.lines(level.side), rng.between(0, level.allowance)) {
+    _ = round.fly(line.plots[0], line.direction)
+  }
+
+  for plot in grid.plots(level.side) { round.mark([plot], Soil.all[rng.below(3)]) }
+  while not round.is_watered {
+    shown = choose(round.survey, round.marks, round.charges_left() > 0)
+    if shown is :fly(_) | :guess(_) {
+      expect has_marked_all_that_follows(round.survey, round.marks)
+    }
+
+    match shown {
+      :wrong_marks(plots) => round.mark(plots, :unknown)
+      :deduction(found) => round.mark(found.plots, found.soil)
+      :fly(line) => _ = round.fly(line.plots[0], line.direction)
+      :ready_to_water => round.water()
+      :guess(obstacle) => {
+        expect obstacle == :flat_battery and round.charges_left() == 0
+        return
+      }
+    }
+  }
+
+  expect round.is_won()
+}
+
+fn has_marked_all_that_follows(known: Survey, marks: Chart) -> Bool {
+  settled = solver.settle(known, Chart.start(known))
+  grid.plots(known.side)
+    .all(plot => settled.soil[plot] == :unknown or marks.soil[plot] == settled.soil[plot])
 }

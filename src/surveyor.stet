@@ -5,9 +5,32 @@ import ./grid { Direction, Line }
 import ./solver
 import ./survey { Pass, Survey }
 
-// Returns the new line that crosses the most unknown plots, or none if every plot is charted.
+// Returns how many unknown plots a pass along this line would cross, or 0 if it's been flown.
+pub spec fn worth_of(line: Line, known: Survey, chart: Chart) -> Int {
+  if any pass in known.passes { pass.line == line } { return 0 }
+  line.plots.count(plot => chart.soil[plot] == :unknown)
+}
+
+pub spec fn is_best_line(line: Line, known: Survey, chart: Chart) -> Bool {
+  line.is_whole(known.side) and worth_of(line, known, chart) > 0 and every other: Line {
+    if other.is_whole(known.side) {
+      worth_of(other, known, chart) <= worth_of(line, known, chart)
+    }
+  }
+}
+
+pub spec fn has_no_useful_line(known: Survey, chart: Chart) -> Bool {
+  every line: Line {
+    if line.is_whole(known.side) { worth_of(line, known, chart) == 0 }
+  }
+}
+
+// Returns the new line that crosses the most unknown plots, or none if no new line crosses any.
 pub fn suggest_line(known: Survey, chart: Chart) -> Line? {
-  claim if result is some(line) { line.is_whole(known.side) and known.pass_along(line) is none }
+  claim match result {
+    some(line) => is_best_line(line, known, chart)
+    none => has_no_useful_line(known, chart)
+  }
 
   grid.lines(known.side)
     .filter(line => chart.count(line, :unknown) > 0 and known.pass_along(line) is none)

@@ -106,7 +106,7 @@ fn keys_to_follow(shown: Hint) -> List<Key> {
     :fly(_) => [:enter]
     :ready_to_water => [:char('w'), :char('y')]
     :deduction(_) => [:char('h')]
-    :wrong_marks(_) | :guess => panic("the hints led astray")
+    :wrong_marks(_) | :guess(_) => panic("the hints led astray")
   }
 }
 
