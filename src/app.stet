@@ -1,5 +1,6 @@
 // The state of the interface, and what the player can do to it.
 import ./chart { Soil }
+import ./field { Field }
 import ./game { Game }
 import ./grid { Direction, Line, Plot, Side }
 import ./hint { Hint }
@@ -26,7 +27,17 @@ pub data App {
   flight_path: List<Plot> = [],
 }
 
+// Returns whether the cursor is in the field, and any hint is sound for the round as it is now.
+pub spec fn App.is_consistent(self) -> Bool {
+  can_fly = @game.survey.passes.size < @game.allowance
+  grid.is_inside(@game.survey.side, @cursor)
+    and if @hint is some(shown) { shown.is_sound(@game.survey, @game.marks, can_fly) }
+}
+
 pub fn App.new(dealt: Puzzle) -> App {
+  claim result.is_consistent()
+  claim result.game == dealt.start() and result.par == dealt.par()
+
   App {
     game: dealt.start(),
     level: dealt.level,
@@ -105,6 +116,24 @@ pub fn App.fill_line(edit self, soil: Soil) {
 
 // Shows a hint, or carries out the one that's showing. It never spends any charge.
 pub fn App.ask_for_hint(edit self) {
+  spec was = old self
+
+  // A line that's suggested is the one that Enter would then fly, and it wouldn't be refused.
+  claim if was.is_consistent() and not @game.is_watered and @hint is some(:fly(line)) {
+    @aimed_line() == line and @game.refusal(line) is none
+  }
+
+  // A hint changes a mark only to clear a wrong one, or to make it right.
+  claim every paddy: Field {
+    if was.is_consistent() and was.game.is_played_on(paddy) {
+      every plot: Plot {
+        (before, after) = (was.game.marks.soil[plot], @game.marks.soil[plot])
+        truth: Soil = if paddy.dry.has(plot) { :dry } else { :wet }
+        after == before or after == truth or (after == :unknown and before != truth)
+      }
+    }
+  }
+
   shown = @hint else hint.choose(@game.survey, @game.marks, @game.charges_left() > 0)
   if @hint is none {
     @hint = shown

@@ -59,6 +59,11 @@ pub fn Chart.fill(edit self, plots: [Plot], soil: Soil) {
     @soil[plot] == if plots.has(plot) { soil } else { (old @soil)[plot] }
   }
 
+  spec blanks = (old @soil).count(it => it == :unknown)
+  claim if soil != :unknown and (old self).has_yet_to_settle(plots) {
+    @soil.count(it => it == :unknown) < blanks
+  }
+
   for plot in plots { @soil[plot] = soil }
 }
 

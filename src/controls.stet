@@ -5,6 +5,33 @@ import ./app { App, Question }
 import ./puzzle { Level }
 
 pub fn press(edit state: App, key: Key) {
+  spec was = old state
+  spec is_playing = not was.is_help_open and was.question is none
+  spec is_dealing = not was.is_help_open and was.question == :new_field
+
+  // The cursor stays in the field, and a hint is never left showing once it's out of date.
+  claim if was.is_consistent() { state.is_consistent() }
+
+  // Unless a new field is asked for, no key changes the field or gives back a charge.
+  claim is_dealing or state.game.continues(was.game)
+
+  // Only Enter spends a charge, and what it buys is the aimed line.
+  claim is_dealing
+    or state.game.survey.passes == was.game.survey.passes
+    or (is_playing
+      and key == :enter
+      and state.game.survey.passes.map(pass => pass.line)
+        == was.game.survey.passes.map(pass => pass.line) + [was.aimed_line()])
+
+  claim if is_playing and key == :enter and was.game.refusal(was.aimed_line()) is none {
+    state.game.charges_left() == was.game.charges_left() - 1
+  }
+
+  // The field is watered only once the player agrees to it, and with the marks as they were.
+  claim if state.game.is_watered and not was.game.is_watered {
+    was.question == :water and key == :char('y') and state.game.marks == was.game.marks
+  }
+
   before = copy state.game
   state.message.clear()
   state.flight_path.clear()

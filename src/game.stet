@@ -45,6 +45,13 @@ pub fn Game.new(truth: Field, allowance: Size) -> Game {
 
 pub spec fn Game.is_played_on(self, paddy: Field) -> Bool { @truth == paddy }
 
+// Returns whether this round has the same field and battery, and all of the other's passes.
+pub spec fn Game.continues(self, earlier: Game) -> Bool {
+  @truth == earlier.truth
+    and @allowance == earlier.allowance
+    and earlier.survey.passes.is_prefix_of(@survey.passes)
+}
+
 pub fn Game.charges_left(self) -> Size {
   claim result + @survey.passes.size == @allowance
 

@@ -1,7 +1,7 @@
 // Chooses a hint. It's given the passes that were bought and the player's marks, but not the field.
 import ./chart { Chart }
 import ./field { Field }
-import ./grid { Line, Plot }
+import ./grid { Line, Plot, Side }
 import ./solver { Deduction }
 import ./survey { Survey }
 import ./surveyor
@@ -60,27 +60,37 @@ pub spec fn is_fair_start(start: Chart, known: Survey, marks: Chart) -> Bool {
     }
 }
 
-pub fn choose(known: Survey, marks: Chart, can_fly: Bool) -> Hint {
+pub spec fn Hint.is_sound(self, known: Survey, marks: Chart, can_fly: Bool) -> Bool {
   // Whatever the marks are, a hint is true of every field that fits the passes bought so far.
-  claim every paddy: Field {
-    if known.fits(paddy) { result.is_true_of(marks, paddy) }
+  is_true = every paddy: Field {
+    if known.fits(paddy) { @is_true_of(marks, paddy) }
   }
 
-  // Its reasoning cites only those passes, and starts from marks that they show to be right.
-  claim if result is :deduction(found) {
-    any start: Chart {
+  is_true and match self {
+    // Its reasoning cites only those passes, and starts from marks that they show to be right.
+    :deduction(found) => is_within(found.plots, known.side) and any start: Chart {
       is_fair_start(start, known, marks) and found.follows(known, start)
     }
+    :wrong_marks(plots) => is_within(plots, known.side)
+    // It suggests only a pass that can be bought, and is right about the battery.
+    :fly(line) => can_fly and line.is_whole(known.side) and known.pass_along(line) is none
+    :guess(obstacle) => (obstacle == :flat_battery) == not can_fly
+    :ready_to_water => true
   }
+}
 
-  // It suggests only a pass that can be bought, and gives up only for the reason that it gives.
+spec fn is_within(plots: [Plot], side: Side) -> Bool {
+  every plot in plots { grid.is_inside(side, plot) }
+}
+
+pub fn choose(known: Survey, marks: Chart, can_fly: Bool) -> Hint {
+  claim terminates
+  claim result.is_sound(known, marks, can_fly)
+
+  // No new line crosses more unsettled plots than the one it suggests, or any if it has none.
   spec deduced = solver.settle(known, Chart.start(known))
-  claim match result {
-    :fly(line) => can_fly and surveyor.is_best_line(line, known, deduced)
-    :guess(:flat_battery) => not can_fly
-    :guess(:no_useful_line) => can_fly and surveyor.has_no_useful_line(known, deduced)
-    :wrong_marks(_) | :deduction(_) | :ready_to_water => true
-  }
+  claim if result is :fly(line) { surveyor.is_best_line(line, known, deduced) }
+  claim if result == :guess(:no_useful_line) { surveyor.has_no_useful_line(known, deduced) }
 
   settled = solver.settle(known, Chart.start(known))
   plots = grid.plots(known.side)
@@ -113,7 +123,8 @@ pub fn choose(known: Survey, marks: Chart, can_fly: Bool) -> Hint {
 // builds on what the player has found, and never on a guess.
 fn confirmed(known: Survey, marks: Chart, settled: Chart) -> Chart {
   claim every plot: Plot {
-    result.soil[plot] == Chart.start(known).soil[plot] or result.soil[plot] == marks.soil[plot]
+    result.soil[plot] == Chart.start(known).soil[plot]
+      or (grid.is_inside(known.side, plot) and result.soil[plot] == marks.soil[plot])
   }
 
   claim every paddy: Field {

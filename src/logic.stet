@@ -132,8 +132,12 @@ fn reach(ditches: [Plot], chart: Chart) -> [Bool; grid.max_plots] {
   for ditch in ditches { is_reached[ditch] = true }
 
   loop {
+    decreases is_reached.count(it => not it)
+
+    spec unreached = is_reached.count(it => not it)
     var has_spread = false
     for plot in 0..grid.max_plots {
+      invariant is_reached.count(it => not it) + Int(has_spread) <= unreached
       invariant has_spread or every other in 0..plot {
         is_reached[other] or chart.soil[other] == :wet or not grid.touches(is_reached, other)
       }

@@ -111,7 +111,11 @@ pub fn settle(known: Survey, chart: Chart) -> Chart {
   }
 
   var settled = chart
-  while next_deduction(known, settled) is some(found) { settled.fill(found.plots, found.soil) }
+  while next_deduction(known, settled) is some(found) {
+    decreases settled.soil.count(soil => soil == :unknown)
+
+    settled.fill(found.plots, found.soil)
+  }
 
   settled
 }

@@ -19,6 +19,8 @@ const muted = Style { dim: true }
 
 // This runs again after every key or timer, so the state may change only inside a handler.
 pub fn show(edit state: App) {
+  claim if (old state).is_consistent() { state.is_consistent() }
+
   ui.with_size((columns, rows) => {
     // Play waits while the field can't be seen, so that no charge is spent blindly.
     if columns < least_columns or rows < least_rows {
