@@ -34,6 +34,11 @@ pub spec fn App.is_consistent(self) -> Bool {
     and if @hint is some(shown) { shown.is_sound(@game.survey, @game.marks, can_fly) }
 }
 
+// Returns whether two states differ in nothing but their hidden fields.
+pub spec fn App.looks_like(self, other: App) -> Bool {
+  @game.looks_like(other.game) and App { ..self, game: other.game } == other
+}
+
 pub fn App.new(dealt: Puzzle) -> App {
   claim result.is_consistent()
   claim result.game == dealt.start() and result.par == dealt.par()

@@ -185,3 +185,15 @@ fn plot_look(round: Game, plot: Plot) -> Look {
 
   if is_ditch { ditch_look } else { mark_look(round.marks.soil[plot]) }
 }
+
+fn drawn(blank: Frame, state: App) -> Frame {
+  var frame = blank
+  draw(edit frame, state)
+  frame
+}
+
+// Until the field is watered, no symbol or color on the board depends on it.
+pub proof fn board_hides_the_field(a: App, b: App, blank: Frame) {
+  require a.looks_like(b)
+  claim identical(drawn(blank, a), drawn(blank, b))
+}

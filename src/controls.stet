@@ -41,6 +41,37 @@ pub fn press(edit state: App, key: Key) {
   if state.game != before { state.hint = none }
 }
 
+// Presses the same key in two games. Nothing calls this: it's here for its claim.
+pub fn hides_the_field(edit a: App, edit b: App, key: Key) -> ProofOnly<Bool> {
+  // Games that look alike still do, hints and messages included, unless the key watered them or
+  // bought a total that differs. A new field is random, so that question is left out.
+  claim result
+
+  spec looked_alike = a.looks_like(b) and a.question != :new_field
+  press(edit a, key)
+  press(edit b, key)
+  prove if looked_alike { a.game.is_watered == b.game.is_watered }
+  prove if looked_alike { a.game.marks == b.game.marks }
+  prove if looked_alike {
+    a.game.continues((old a).game) and b.game.continues((old b).game)
+  }
+
+  prove if looked_alike and a.game.looks_like(b.game) {
+    (a.game == (old a).game) == (b.game == (old b).game)
+  }
+
+  prove if looked_alike and a.game.looks_like(b.game) { a.hint == b.hint }
+  spec is_revealed = a.game.is_watered and b.game.is_watered
+  spec totals_differ = a.game.survey.passes.size == b.game.survey.passes.size
+    and any index, pass in a.game.survey.passes { pass.total != b.game.survey.passes[index].total }
+  prove if looked_alike and not totals_differ { a.game.survey == b.game.survey }
+  prove if looked_alike and not totals_differ and not is_revealed { a.game.looks_like(b.game) }
+  prove if looked_alike { a.cursor == b.cursor and a.direction == b.direction }
+  prove if looked_alike { a.flight_path == b.flight_path }
+  prove if looked_alike and not totals_differ { a.message == b.message }
+  proof_only(not looked_alike or a.looks_like(b) or is_revealed or totals_differ)
+}
+
 fn dispatch(edit state: App, key: Key) {
   if state.is_help_open {
     state.is_help_open = false

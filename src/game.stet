@@ -52,6 +52,16 @@ pub spec fn Game.continues(self, earlier: Game) -> Bool {
     and earlier.survey.passes.is_prefix_of(@survey.passes)
 }
 
+// Returns whether two rounds are both unwatered, and differ in nothing but their true fields.
+pub spec fn Game.looks_like(self, other: Game) -> Bool {
+  not @is_watered
+    and not other.is_watered
+    and @allowance == other.allowance
+    and @survey == other.survey
+    and @marks == other.marks
+    and @earlier_marks == other.earlier_marks
+}
+
 pub fn Game.charges_left(self) -> Size {
   claim result + @survey.passes.size == @allowance
 
@@ -163,4 +173,13 @@ pub fn Game.is_won(self) -> Bool {
   claim result == (@is_watered and is_right)
 
   @is_watered and grid.plots(@survey.side).all(plot => @outcome(plot) is some(:saved | :healthy))
+}
+
+// Until it's watered, nothing that can be asked of a round depends on its field. A new question
+// belongs in this list.
+pub proof fn answers_hide_the_field(a: Game, b: Game, line: Line, plot: Plot, outcome: Outcome) {
+  require a.looks_like(b)
+  claim a.charges_left() == b.charges_left() and a.refusal(line) == b.refusal(line)
+  claim a.outcome(plot) == b.outcome(plot) and a.count(outcome) == b.count(outcome)
+  claim a.is_won() == b.is_won()
 }

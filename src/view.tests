@@ -1,8 +1,10 @@
+import random
 import extra/tui { Key }
+import ./field { Field }
 import ./helpers { field_of }
 import ./hint { Hint }
 import ./puzzle
-import ./screens { down, left, right, type_keys, up }
+import ./screens { down, frame_after, left, right, type_keys, up }
 
 fn small_app() -> App {
   App { game: Game.new(field_of("D#.. .#.. .##. ...D"), 6), level: :nursery, number: 1, par: 4 }
@@ -179,4 +181,49 @@ test "no keys change the field, or let play go on after watering" (choices: List
   state.game.water()
   expect grid.plots(4).filter(plot => state.game.outcome(plot) is some(:saved | :withered))
     == field_of("D#.. .#.. .##. ...D").dry.sorted()
+}
+
+// Returns a field with the same ditches that differs in a few plots, so that many totals are the
+// same.
+fn near_twin(paddy: Field, edit rng: random.Rng) -> Field {
+  var twin = Field.new(paddy.side)
+  for plot in paddy.dry[..paddy.dry.size - rng.below(3)] {
+    if paddy.ditches.has(plot) { twin.block_ditch(plot) } else { twin.spread_to(plot) }
+  }
+
+  fringe =
+    grid.plots(paddy.side).filter(plot => twin.can_spread_to(plot) and not paddy.is_dry(plot))
+  for plot in rng.sample(fringe, rng.between(1, 2)) { twin.spread_to(plot) }
+  twin
+}
+
+test "two fields with the same totals look the same until they're watered" (seed: Int) {
+  set_time_limit(120s)
+  var rng = random.new(seed)
+  paddy = field.grow(5, 2, rng.between(5, 12), edit rng)
+  twin = near_twin(paddy, edit rng)
+  if Set.of(twin.dry) == Set.of(paddy.dry) { return }
+  var a = App { ..small_app(), game: Game.new(paddy, 8) }
+  var b = App { ..small_app(), game: Game.new(twin, 8) }
+
+  // Random keys would seldom find the answer, which is when a leak is likeliest.
+  if rng.chance(0.5) {
+    a.game.mark(paddy.dry, :dry)
+    b.game.mark(paddy.dry, :dry)
+  }
+
+  keys =
+    [up, down, down, left, right, right] + "\t \r \r \r h h h x o X O u ? w q n".split(' ').list()
+  for _ in 0..60 {
+    key = keys[rng.below(keys.size)]
+    if key == "q" and not a.is_under_way() { continue }
+    if key == "\r" and a.question == :new_field { continue }
+    if key == "\r" and paddy.count_dry(a.aimed_line()) != twin.count_dry(a.aimed_line()) {
+      continue
+    }
+
+    expect frame_after(edit a, key).runs() == frame_after(edit b, key).runs() and a.hint == b.hint
+  }
+
+  expect type_keys(edit a, "-wy") != type_keys(edit b, "-wy")
 }
