@@ -48,6 +48,12 @@ pub fn places(side: Int) -> List<Place> {
   List.filled_by(side * side, index => Place { row: index / side, column: index % side })
 }
 
+// Returns the three characters that a plot is drawn with.
+pub fn Board.plot_text(self, place: Place) -> Text {
+  (x, y) = (@letter_xs[place.column], @number_ys[place.row])
+  @cells[y][x - 1..x + 2].map(cell => "{cell}").join("")
+}
+
 pub fn Board.totals(self) -> List<Total> {
   var found = List<Total>()
   for y, row in @cells {
