@@ -45,6 +45,12 @@ test "a hint doesn't blame the battery when no pass would help" {
     .starts_with("I can't get any more from your passes, and no other pass would help.")
 }
 
+test "advice names its line or its plots, or says that the battery is flat" {
+  expect hint_text(:fly(grid.Line.through(4, at("B3"), :rising))).contains("Diagonal A4-D1 crosses")
+  expect hint_text(:wrong_marks([at("B1"), at("C2")])).contains("marked at B1 and C2.")
+  expect hint_text(:guess(:flat_battery)).contains("and the battery is flat.")
+}
+
 test listed {
   [0]             => "A1"
   [0, 1, 2, 3]    => "A1, B1, C1 and D1"

@@ -92,6 +92,13 @@ pub fn choose(known: Survey, marks: Chart, can_fly: Bool) -> Hint {
   claim if result is :fly(line) { surveyor.is_best_line(line, known, deduced) }
   claim if result == :guess(:no_useful_line) { surveyor.has_no_useful_line(known, deduced) }
 
+  // Every mark that's been deduced to be wrong is pointed out, before anything else.
+  claim every plot in grid.plots(known.side) {
+    if (marks.soil[plot], deduced.soil[plot]) is (:dry, :wet) | (:wet, :dry) {
+      result is :wrong_marks(plots) and plots.has(plot)
+    }
+  }
+
   settled = solver.settle(known, Chart.start(known))
   plots = grid.plots(known.side)
   wrong = plots.filter(

@@ -44,6 +44,14 @@ test "the level and the field can be chosen" {
   expect main() == 0 and Stdout.out.contains("delta field 42")
 }
 
+test "without --field, the field is random" {
+  run_as_written()
+  Random.below.answer_next(4321)
+  Stdin.after(1s, "q")
+  expect main() == 0 and Stdout.out.contains("nursery field 4322")
+  expect Random.below.calls[0].args.n == 999_999
+}
+
 test "a level or a field that doesn't exist is refused" {
   Env.arguments = each(["--level", "ocean"], ["--field", "0"], ["--field", "1000000"])
   expect main() == 2

@@ -16,6 +16,27 @@ test "a field's number decides it" {
   expect deal(:terrace, 7).truth != deal(:terrace, 8).truth
 }
 
+test "terrace 12 is the field that README.md shows" {
+  shown = helpers.field_of("..#D#D ..#### ...### ...##. ...#.. ......")
+  dealt = deal(:terrace, 12).truth
+  expect dealt.dry.sorted() == shown.dry.sorted() and dealt.ditches.sorted() == shown.ditches
+}
+
+test "each level has its ditches, and every count of dry plots in its range" {
+  set_time_limit(120s)
+  level = each(Level.all)
+  var counts = Set<Int>()
+  for number in 1..=200 {
+    truth = deal(level, number).truth
+    expect truth.ditches.size == level.ditches
+    counts.add(truth.dry.size)
+    if counts.size > level.most_dry - level.least_dry { break }
+  }
+
+  expect counts.keys().sorted() == List.filled_by(counts.size, index => level.least_dry + index)
+  expect counts.has(level.most_dry)
+}
+
 // A plain search over every way to fill a field, written from the brief. It shares nothing with the
 // solver, or with the claims' idea of a connected patch. It returns the sets of dry plots that fit.
 fn answers(known: Survey, dry: List<Plot>, undecided: [Plot]) -> List<List<Plot>> {

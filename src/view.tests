@@ -34,6 +34,12 @@ test "Enter flies the aimed line, until the battery is flat" {
   expect screen_after("\r\t\r\t\r\t\r{down}\r\t\r{down}\r").contains("The battery is flat.")
 }
 
+test "flown diagonals leave their tracks on the banks" {
+  screen = screen_after("\\\r{right}/\r|").lines()[3..8].map(line => line.char_list())
+  joints = [0, 2, 4].map(y => "{screen[y][4]}{screen[y][8]}{screen[y][12]}")
+  expect joints == ["4┬\u{2571}", "├╳┼", "\u{2571}┼\u{2572}"]
+}
+
 test "a total agrees or clashes as marks are typed" {
   expect screen_after("\r").contains("1 of 2 dry")
   expect screen_after("\r{right}x").contains("─ ◆ ─[x]─   ─   ─ 2✓")
@@ -71,6 +77,19 @@ test "quitting asks first if passes would be lost" {
   expect screen_after("\rq").contains("Quit, and leave")
 }
 
+fn quits_after(keys: Str, size: (Int, Int) = (80, 24)) -> Bool {
+  var state = small_app(), session = ui.Session.new(size)
+  state.fly()
+  session.send_keys(keys)
+  _ = session.render((edit provider) => with ui.View = edit provider { show(edit state) })
+  session.has_quit()
+}
+
+test "only y gives up a round, and q needs no answer after watering or in a small window" {
+  expect quits_after("qy") and quits_after("wyq") and quits_after("q", (79, 24))
+  expect not quits_after("q" + each("", "n", "q", "\r", " "))
+}
+
 test "a hint aims the drone, but doesn't fly it" {
   screen = screen_after("hh")
   expect screen.contains("▸ ─ row 2") and screen.contains("6 of 6 passes left")
@@ -82,6 +101,15 @@ test "a hint points at its plots, stays while the cursor moves, and marks them i
   expect screen_after("|\rhh{up}") == screen_after("|\rO")
 }
 
+test "a hint from one total aims along that line" {
+  expect screen_after("|\r-h").contains("▸ │ column A")
+}
+
+test "a hint goes once a pass or a mark may have changed it" {
+  expect screen_after("h{right}").contains("I can't get any more")
+  expect not screen_after("h" + each("\r", "x") + right).contains("I can't get any more")
+}
+
 test "hints and passes are counted at the end" {
   expect screen_after("|\rhhhwy").contains("You flew 1 pass, and took 2 hints.")
 }
@@ -89,6 +117,8 @@ test "hints and passes are counted at the end" {
 test "only a win is compared with par" {
   expect screen_after("\r{right}x{down}x{down}x{right}xwy")
     .contains("You flew 1 pass, 3 under par, and")
+  expect screen_after("\r\t\r\t\r\t\r{right}\rx{down}x{down}x{right}xwy")
+    .contains("You flew 5 passes, 1 over par, and")
   expect not screen_after("\rwy").contains("under par")
 }
 
@@ -118,6 +148,14 @@ test "n deals a fresh field at the chosen level" {
   expect type_keys(edit state, "3").contains("valley field")
   expect state == App.new(puzzle.deal(:valley, state.number))
   expect type_keys(edit state, "wyn\r").contains("18 of 18 passes left")
+}
+
+test "each level can be chosen by its number, and kept by Enter" {
+  (key, name, side, passes) =
+    each((1, "nursery", 5, 12), (2, "terrace", 6, 14), (3, "valley", 7, 18), (4, "delta", 8, 23))
+  expect screen_after("n").contains("{key}  {name.pad_end(8)} {side} by {side}, {passes} passes")
+  screen = screen_after("n{key}n\r")
+  expect screen.contains("{name} field") and screen.contains("{passes} of {passes} passes left")
 }
 
 test "a level that doesn't exist leaves the field alone" {
@@ -152,6 +190,12 @@ test "the drone crosses its line from left to right, and leaves" {
 test "a hint offers to clear a mark that the passes rule out" {
   expect screen_after("{down}|\rxh").contains("Your passes rule out")
   expect screen_after("{down}|\rxhh") == screen_after("{down}|\rxx")
+  expect screen_after("{down}|\rXhh") == screen_after("{down}|\rXu")
+}
+
+test "a hint suggests a pass for the last charge" {
+  var state = App { ..small_app(), game: Game.new(field_of("D# .."), 1) }
+  expect type_keys(edit state, "h").contains("flying it.")
 }
 
 test "a hint doesn't suggest a pass that the battery can't pay for" {
@@ -226,4 +270,8 @@ test "two fields with the same totals look the same until they're watered" (seed
   }
 
   expect type_keys(edit a, "-wy") != type_keys(edit b, "-wy")
+}
+
+test "the title has the level, the number and par" {
+  expect screen_after("").contains("nursery field 1, par 4")
 }
