@@ -14,6 +14,8 @@
 5. A hint uses only the passes that I've bought, and is never wrong, even if my marks are.
 6. I never fly more passes than the battery allows, and never pay twice for the same line.
 7. The farmer waters exactly the plots that I marked dry, and I win only if those are the dry ones.
+8. Until I water, the game tells me nothing of the field but its level, number, par and ditches, and
+   the totals that I've bought.
 
 ## Other rules that a player would notice
 - The number of dry plots in the whole field is never told. Patches may merge.

@@ -49,25 +49,60 @@ that following the hints would take.
 | `n`, `?`, `q` | New field, help, quit |
 
 ## What's proved
-- A pass's total is the exact number of dry plots on its line, from edge to edge.
-- No move in a round changes its field, and no move changes anything once it's watered.
+The proofs are about the game's state. They stop where that's turned into words and drawn, except
+as noted. They cover the calls that return, so they don't rule out a panic.
+
+**Fields**
 - Every dry plot is joined to a blocked ditch.
-- For every field that's dealt, there's a set of passes within the battery's allowance that no other
-  answer fits.
+- For every field that's dealt, there are passes that no other answer fits. They're whole lines of
+  that field, and a fresh round lets you buy them all, with three to five charges to spare.
+
+**Play**
+- A pass's total is the exact number of dry plots on its line, from edge to edge.
+- No key changes the field or gives back a charge, and once the field is watered none changes the
+  round, unless you're choosing a new field.
+- Only Enter spends a charge, and it buys the aimed line as long as that's new, there's charge and
+  the field isn't watered. The battery is never overdrawn, and no line is paid for twice, from
+  whichever plot it's aimed.
+- A total agrees or clashes by the rule in NOTES.md, and right marks never clash. A blocked ditch's
+  plot is always marked dry.
+- The field is watered only when you answer y. The plots that are watered are those marked dry, and
+  you win exactly when they're the dry ones.
+
+**Hints**
 - When a hint says that plots are dry or wet, that marks are wrong or that you're ready to water,
-  that's true of every field that fits the passes it was given, whatever you've marked. The code
-  that chooses hints isn't given the field.
-- The battery is never overdrawn, no line is paid for twice, and a new line can be bought as long as
-  there's charge and the field isn't watered.
-- The plots that are watered are those marked dry, and you win exactly when they're the dry ones.
+  that's true of every field that fits the passes you've bought, whatever you've marked.
+- Its argument is valid in the order that it's given. It starts from the ditches and from marks of
+  yours that must be right, and each step needs only one bought total or the rule about ditches.
+- A pass that it suggests is one that you can buy, and no other new line crosses more of the plots
+  that it can't settle. When it says to guess, the reason that it gives is true.
+- All of that stays true for as long as the hint is showing. Having it mark for you only makes a
+  mark right, or clears a wrong one. Choosing a hint always ends.
+
+**Secrecy**
+- Take two games that differ only in their hidden fields. The same key leaves them with the same
+  marks, hint and message, unless it waters them, buys a total that differs or answers the question
+  about a new field. Until they're watered, their boards are drawn the same, in symbols and colors.
 
 ## What's only tested
-- That following the hints from the start wins, in par, and that their explanations are right.
+- That following the hints from the start wins, in par, and that after any other start it leads to a
+  win or a flat battery, having marked all that the solver can deduce.
+- That a hint's words say what its argument does. A test checks each sentence by its own reasoning.
+- That each total on the board is exact, and stands at the end of its own line. A test reads them off
+  the screen, for every line of every size of field.
+- The keys for moving and marking, undo, the side panel and the reveal, which are compared with a
+  plain model of play. The other wording and drawing have examples. Which colors are used isn't tested.
+- That the rest of the screen, outside the board, doesn't give the field away.
 - That dealing ends. It draws fields until one suits the level, which took under 0.2 s for each of
   4,000 that were timed.
 - That the proofs mean the right thing by a line, a neighbor and a patch. A plain search that shares
   no code with the solver also checks that small fields have one answer.
-- The keys, marking and undo, the ✓ and ! beside a total, and all else that's drawn.
+
+## What's checked in other ways
+- The compiler keeps the true field private, and the limits in package.stet stop the code for hints
+  and drawing from calling what flies, waters or deals. The view may only pass keys on.
+- Indexes and arithmetic that aren't proved safe are checked as the game runs, as is that a pass is
+  aimed from inside the field.
 
 ## The code
 | In src/ | What's there |

@@ -14,6 +14,7 @@ pub fn press(edit state: App, key: Key) {
 
   // Unless a new field is asked for, no key changes the field or gives back a charge.
   claim is_dealing or state.game.continues(was.game)
+  claim is_dealing or not was.game.is_watered or state.game == was.game
 
   // Only Enter spends a charge, and what it buys is the aimed line.
   claim is_dealing
