@@ -51,6 +51,8 @@ pub fn hides_the_field(edit a: App, edit b: App, key: Key) -> ProofOnly<Bool> {
   spec looked_alike = a.looks_like(b) and a.question != :new_field
   press(edit a, key)
   press(edit b, key)
+
+  // These compare the games a part at a time, which is as much as the prover can follow at once.
   prove if looked_alike { a.game.is_watered == b.game.is_watered }
   prove if looked_alike { a.game.marks == b.game.marks }
   prove if looked_alike {

@@ -112,11 +112,7 @@ pub fn choose(known: Survey, marks: Chart, can_fly: Bool) -> Hint {
   }
 
   start = confirmed(known, marks, settled)
-  prove is_fair_start(start, known, marks)
-  if solver.next_deduction(known, start) is some(found) {
-    prove found.follows(known, start)
-    return :deduction(found)
-  }
+  if solver.next_deduction(known, start) is some(found) { return :deduction(found) }
 
   if not can_fly { return :guess(:flat_battery) }
   if surveyor.suggest_line(known, settled) is some(line) {

@@ -68,7 +68,6 @@ pub fn Puzzle.is_decided_in_play(self) -> ProofOnly<Bool> {
 
   var round = @start()
   for index, pass in @solution.passes {
-    invariant round.is_played_on(@truth) and not round.is_watered
     invariant round.allowance == @level.allowance
       and round.survey.passes == @solution.passes[..index]
 

@@ -45,6 +45,8 @@ pub fn determining_survey(paddy: Field, allowance: Size) -> Survey? {
   var chart = solver.settle(known, Chart.start(known))
   while not chart.is_complete() {
     invariant known.can_be_bought(allowance) and known.fits(paddy)
+
+    // The chart holds for any field that fits, so once it's complete there's only one answer.
     invariant every other: Field {
       if known.fits(other) { chart.is_true_of(other) }
     }
