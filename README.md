@@ -76,8 +76,9 @@ as noted. They cover the calls that return, so they don't rule out a panic.
   yours that must be right, and each step needs only one bought total or the rule about ditches.
 - A pass that it suggests is one that you can buy, and no other new line crosses more of the plots
   that it can't settle. When it says to guess, the reason that it gives is true.
-- All of that stays true for as long as the hint is showing. Having it mark for you only makes a
-  mark right, or clears a wrong one. Choosing a hint always ends.
+- For as long as a hint is showing, what it says of plots and of the battery stays true, and its pass
+  can still be bought. Having it mark for you only makes a mark right, or clears a wrong one.
+- Choosing a hint always ends.
 
 **Secrecy**
 - Take two games that differ only in their hidden fields. The same key leaves them with the same
@@ -100,7 +101,7 @@ as noted. They cover the calls that return, so they don't rule out a panic.
 
 ## What's checked in other ways
 - The compiler keeps the true field private, and the limits in package.stet stop the code for hints
-  and drawing from calling what flies, waters or deals. The view may only pass keys on.
+  and drawing from directly calling what flies, waters or deals.
 - Indexes and arithmetic that aren't proved safe are checked as the game runs, as is that a pass is
   aimed from inside the field.
 
