@@ -1,8 +1,9 @@
 // Lets tests type at the game, and read its screen as a player does. The reading goes by the
 // letters and numbers that are shown around the field, and shares no geometry with the code that
 // draws it.
+import colors { ColorSupport }
 import extra/term_ui as ui
-import extra/tui { Frame }
+import extra/tui { Frame, Run }
 import ./app { App }
 import ./grid { Direction }
 import ./view
@@ -20,6 +21,13 @@ pub fn frame_after(edit state: App, keys: Str) -> Frame {
 }
 
 pub fn type_keys(edit state: App, keys: Str) -> Text { frame_after(edit state, keys).text() }
+
+// Returns a frame's text, in the colors that a terminal with this palette would show.
+pub fn runs_shown(frame: Frame, palette: ColorSupport) -> List<Run> {
+  var terminal = tui.Pane.new(80, 24, 0)
+  _ = terminal.push(frame.runs().map(row => tui.format_runs(row, palette)).join("\r\n"))
+  terminal.frame(0).runs().flat_map(row => row)
+}
 
 // A plot's row and column, counting from 0.
 pub data Place { row: Int, column: Int }

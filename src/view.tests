@@ -69,6 +69,13 @@ test "the reveal shows missed and flooded plots, and ends the play" {
   expect screen_after("{down}xwy\rxuw") == screen
 }
 
+test "a healthy plot can be seen on a terminal with 16 colors" {
+  var state = small_app()
+  runs = screens.runs_shown(frame_after(edit state, "wy"), :ansi16)
+  healthy = runs.first_where(run => run.text == " \" ") else panic("there's no healthy plot")
+  expect healthy.style.color != healthy.style.background
+}
+
 test "the right marks win" {
   expect screen_after("{right}x{down}x{down}x{right}xwy").contains("A perfect survey!")
 }
