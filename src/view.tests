@@ -1,5 +1,6 @@
+import colors
 import random
-import extra/tui { Key }
+import extra/tui { Color, Key }
 import ./field { Field }
 import ./helpers { field_of }
 import ./hint { Hint }
@@ -74,6 +75,30 @@ test "a healthy plot can be seen on a terminal with 16 colors" {
   runs = screens.runs_shown(frame_after(edit state, "wy"), :ansi16)
   healthy = runs.first_where(run => run.text == " \" ") else panic("there's no healthy plot")
   expect healthy.style.color != healthy.style.background
+}
+
+// Returns the color that this is a shade of, if it's one of the eight bright ones.
+fn hue(color: Color) -> Color {
+  basic: List<Color> = [:black, :red, :green, :yellow, :blue, :magenta, :cyan, :white]
+  if color is :numbered(number) and number < 16 { basic[number % 8] } else { color }
+}
+
+test "all that's on the screen stands out from its background, in any palette" {
+  palette = each(colors.ColorSupport.all)
+  var state = small_app()
+
+  // This tour has every mark, verdict and outcome, the drone, a hint, the help and each question.
+  tour = "\r,{right},x,{right},x,{right},o,{down},|,\r,h,?,?,q,n,n,n,w,y".split(',')
+  var lost = List<Text>()
+  for key in tour {
+    for run in screens.runs_shown(frame_after(edit state, key), palette) {
+      Style { color, background, .. } = run.style
+      if background != :usual and hue(color) == hue(background) { lost.push_unique(run.text) }
+    }
+  }
+
+  expect lost == []
+  expect Outcome.all.all(outcome => state.game.count(outcome) > 0)
 }
 
 test "the right marks win" {
