@@ -92,7 +92,8 @@ as noted. They cover the calls that return, so they don't rule out a panic.
 - That each total on the board is exact, and stands at the end of its own line. A test reads them off
   the screen, for every line of every size of field.
 - The keys for moving and marking, undo, the side panel and the reveal, which are compared with a
-  plain model of play. The other wording and drawing have examples. Which colors are used isn't tested.
+  plain model of play. The other wording and drawing have examples.
+- That no symbol is lost in its background, even on a terminal with 16 colors.
 - That the rest of the screen, outside the board, doesn't give the field away.
 - That dealing ends. It draws fields until one suits the level, which took under 0.2 s for each of
   4,000 that were timed.

@@ -31,8 +31,10 @@ pub table track(direction: Direction) -> Str {
 
 pub data Look { symbol: Text, style: Style }
 
+// A terminal with 16 colors merges the shades of one hue, so no symbol has the hue of its
+// background.
 const dry_style = Style { color: :black, background: :numbered(179) }
-const wet_style = Style { color: :numbered(117), background: :numbered(24) }
+const wet_style = Style { color: :numbered(117), background: :numbered(18) }
 pub const ditch_look = Look { symbol: "◆", style: Style { ..dry_style, color: :numbered(88) } }
 
 pub table mark_look(soil: Soil) -> Look {
@@ -45,7 +47,7 @@ pub table outcome_look(outcome: Outcome) -> Look {
   :saved    => Look { symbol: "Ψ", style: Style { color: :black, background: :numbered(113) } }
   :withered => Look { symbol: "†", style: Style { color: :numbered(231), background: :numbered(124) } }
   :flooded  => Look { symbol: "≈", style: Style { color: :numbered(231), background: :numbered(27) } }
-  :healthy  => Look { symbol: "\"", style: Style { color: :numbered(71), background: :numbered(22) } }
+  :healthy  => Look { symbol: "\"", style: Style { color: :numbered(250), background: :numbered(22) } }
 }
 
 pub table verdict_look(verdict: Verdict) -> Look {
