@@ -54,6 +54,10 @@ test "a mark can be cycled, cleared or undone" {
   expect screen_after(right + each("   ", "xx", "o\x7f", "Xu")) == blank
 }
 
+test "Backspace clears a mark on a terminal that sends it as Ctrl-H" {
+  expect screen_after("{right}x\x08") == screen_after(right)
+}
+
 test "filling a line leaves its marks alone" {
   expect screen_after("{right}oX").contains("─ ◆ ─[~]─ x ─ x ─")
 }
