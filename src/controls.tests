@@ -69,6 +69,19 @@ const keys = [
   "z",
 ]
 
+// Returns each way that terminals send this key, by terminfo's entries for xterm, linux and vt100.
+fn encodings(key: Str) -> List<Text> {
+  match key {
+    "\r" => [key, "\x1bOM"]
+    "\x7f" => [key, "\x08"]
+    _ if [screens.up, screens.down, screens.left, screens.right].has(key) => [
+      key,
+      "\x1bO{key[2..]}",
+    ]
+    else => [key]
+  }
+}
+
 fn Model.press(edit self, key: Str) {
   mark = @mark_at(@cursor)
   blanks = @line(@direction).filter(place => @mark_at(place) == :unknown)
@@ -185,7 +198,8 @@ test "the screen agrees with a plain model after every key" (seed: Int) {
     key = keys[rng.below(keys.size)]
     is_flight = key == "\r" and model.can_fly()
     model.press(key)
-    screen = type_keys(edit state, key)
+    sent = encodings(key)
+    screen = type_keys(edit state, sent[rng.below(sent.size)])
     model.expect_play(screen)
     count = model.total(model.direction, model.line(model.direction)).count
     expect screen.contains(" has {count} dry plot") == is_flight
