@@ -1,8 +1,16 @@
 // What each key does.
 import extra/term_ui as ui
-import extra/tui { Key }
+import extra/tui { Event, Key }
 import ./app { App, Question }
 import ./puzzle { Level }
+
+// Returns the key that an event counts as, or none if it's not for the game.
+pub table key_in(event: Event) -> Key? {
+  :key(key, :plain)       => key
+  // Some terminals send this for Backspace.
+  :key(:char('h'), :ctrl) => :backspace
+  else                    => none
+}
 
 pub fn press(edit state: App, key: Key) {
   spec was = old state

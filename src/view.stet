@@ -37,7 +37,7 @@ pub fn show(edit state: App) {
     }
 
     ui.on_event(event => {
-      :key(key, :plain) = event else return false
+      key = controls.key_in(event) else return false
       controls.press(edit state, key)
       true
     })
