@@ -204,6 +204,10 @@ test "the help fits the screen, and any key closes it" {
   expect screen_after("?\r") == screen_after("")
 }
 
+test "Shift-Tab closes the help, and Esc with a quick y leaves the field unwatered" {
+  expect screen_after(each("?\x1b[Z", "w\x1by")) == screen_after("")
+}
+
 test "a small window is asked to grow, and play waits" {
   var state = small_app(), session = ui.Session.new(each((79, 24), (80, 23), (30, 5)))
   session.send_keys("\r")
