@@ -1,6 +1,6 @@
 import colors
 import random
-import extra/tui { Color, Key }
+import extra/tui { Color, Event, Key, Mods }
 import ./field { Field }
 import ./helpers { field_of }
 import ./hint { Hint }
@@ -206,6 +206,53 @@ test "the help fits the screen, and any key closes it" {
 
 test "Shift-Tab closes the help, and Esc with a quick y leaves the field unwatered" {
   expect screen_after(each("?\x1b[Z", "w\x1by")) == screen_after("")
+}
+
+const named_keys: List<Key> = [
+  :enter,
+  :tab,
+  :backspace,
+  :escape,
+  :up,
+  :down,
+  :left,
+  :right,
+  :home,
+  :end,
+  :page_up,
+  :page_down,
+  :insert,
+  :delete,
+  :function(1),
+]
+
+// Returns each key with each set of modifiers, but for those that interrupt, redraw and suspend.
+fn keystrokes() -> List<Event> {
+  keys = named_keys + List.filled_by(95, index => Key.char(Char(u8(' ' + index))))
+  keys
+    .flat_map(key => Mods.all.map(mods => Event.key(key, mods)))
+    .filter(event => event is not :key(:char('c' | 'l' | 'z'), :ctrl))
+}
+
+table answers_to(opener: Str) -> List<Key> {
+  "w" or "q" => [:char('y')]
+  "n"        => [:char('1'), :char('2'), :char('3'), :char('4'), :enter]
+  else       => []
+}
+
+test "every key but an answer goes back from the help or a question, and does nothing else" {
+  set_time_limit(120s)
+  opener = each("?", "w", "q", "n")
+  var playing = small_app()
+  _ = type_keys(edit playing, "\r{right}x")
+  for event in keystrokes() {
+    if event is :key(key, :plain) and answers_to(opener).has(key) { continue }
+    var state = copy playing, session = ui.Session.new((80, 24))
+    session.send_keys(opener)
+    session.send_event(event)
+    _ = session.render((edit provider) => with ui.View = edit provider { show(edit state) })
+    expect state == playing and not session.has_quit()
+  }
 }
 
 test "a small window is asked to grow, and play waits" {
