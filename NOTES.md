@@ -34,5 +34,7 @@
   only if the battery is flat or there's no such line, and says which.
 - A hint builds on a mark only if it can deduce that mark itself.
 - Watering always asks first, and quitting does if a pass has been flown in an unfinished round.
+- Ctrl-C quits without asking, Ctrl-Z suspends, Ctrl-L redraws and Ctrl-H is Backspace. Any other key
+  with Ctrl or Alt, and Shift with an arrow or Tab, only closes the help or a question.
 - Only a win is compared with par. Nothing is saved between runs.
 - In a window smaller than 80 by 24, play waits, and q quits without asking.

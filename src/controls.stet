@@ -6,10 +6,14 @@ import ./puzzle { Level }
 
 // Returns the key that an event counts as, or none if it's not for the game.
 pub table key_in(event: Event) -> Key? {
-  :key(key, :plain)       => key
+  :key(key, :plain)                   => key
   // Some terminals send this for Backspace.
-  :key(:char('h'), :ctrl) => :backspace
-  else                    => none
+  :key(:char('h'), :ctrl)             => :backspace
+  // These interrupt, redraw and suspend, which term_ui does if they're left to it.
+  :key(:char('c' | 'l' | 'z'), :ctrl) => none
+  // Nothing else is bound to a modifier, so like Esc it only goes back.
+  :key(_, _)                          => :escape
+  else                                => none
 }
 
 pub fn press(edit state: App, key: Key) {

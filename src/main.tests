@@ -25,6 +25,12 @@ test "Ctrl-C isn't a success" {
   expect main() == 130
 }
 
+test "Ctrl-C works in the help and at a question" {
+  run_as_written()
+  Stdin.after(1s, each("?", "w", "n", "\rq") + "\x03")
+  expect main() == 130
+}
+
 test "the terminal is put back after SIGTERM" {
   run_as_written()  // If the signal were lost, the program would rightly keep running.
   Signals.after(1s, :term)

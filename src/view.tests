@@ -255,6 +255,14 @@ test "every key but an answer goes back from the help or a question, and does no
   }
 }
 
+test "redrawing or suspending leaves a question open" {
+  expect screen_after("w" + each("\x0c", "\x1a")) == screen_after("w")
+}
+
+test "a key with a modifier doesn't fly or mark" {
+  expect screen_after(right + each("\x1b\r", "\x1bx", "\x18", "\x1b[Z")) == screen_after(right)
+}
+
 test "a small window is asked to grow, and play waits" {
   var state = small_app(), session = ui.Session.new(each((79, 24), (80, 23), (30, 5)))
   session.send_keys("\r")
