@@ -60,7 +60,7 @@ as noted. They cover the calls that return, so they don't rule out a panic.
 **Play**
 - A pass's total is the exact number of dry plots on its line, from edge to edge.
 - No key changes the field or gives back a charge, and once the field is watered none changes the
-  round, unless you're choosing a new field.
+  round, unless that key chooses a new field. A new field starts with a full battery.
 - Only Enter spends a charge, and it buys the aimed line as long as that's new, there's charge and
   the field isn't watered. The battery is never overdrawn, and no line is paid for twice, from
   whichever plot it's aimed.
@@ -82,8 +82,8 @@ as noted. They cover the calls that return, so they don't rule out a panic.
 
 **Secrecy**
 - Take two games that differ only in their hidden fields. The same key leaves them with the same
-  marks, hint and message, unless it waters them, buys a total that differs or answers the question
-  about a new field. Until they're watered, their boards are drawn the same, in symbols and colors.
+  marks, hint and message, unless it waters them, buys a total that differs or chooses a new field.
+  Until they're watered, their boards are drawn the same, in symbols and colors.
 
 ## What's only tested
 - That following the hints from the start wins, in par, and that after any other start it leads to a

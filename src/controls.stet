@@ -16,10 +16,14 @@ pub table key_in(event: Event) -> Key? {
   else                                => none
 }
 
+spec fn asks_for_new_field(state: App, key: Key) -> Bool {
+  not state.is_help_open and state.question == :new_field and key is :enter | :char('1'..='4')
+}
+
 pub fn press(edit state: App, key: Key) {
   spec was = old state
   spec is_playing = not was.is_help_open and was.question is none
-  spec is_dealing = not was.is_help_open and was.question == :new_field
+  spec is_dealing = asks_for_new_field(was, key)
 
   // The cursor stays in the field, and a hint is never left showing once it's out of date.
   claim if was.is_consistent() { state.is_consistent() }
@@ -27,6 +31,11 @@ pub fn press(edit state: App, key: Key) {
   // Unless a new field is asked for, no key changes the field or gives back a charge.
   claim is_dealing or state.game.continues(was.game)
   claim is_dealing or not was.game.is_watered or state.game == was.game
+
+  // A new field starts unwatered, with its level's whole battery.
+  claim if is_dealing {
+    not state.game.is_watered and state.game.charges_left() == state.level.allowance
+  }
 
   // Only Enter spends a charge, and what it buys is the aimed line.
   claim is_dealing
@@ -57,10 +66,10 @@ pub fn press(edit state: App, key: Key) {
 // Presses the same key in two games. Nothing calls this: it's here for its claim.
 pub fn hides_the_field(edit a: App, edit b: App, key: Key) -> ProofOnly<Bool> {
   // Games that look alike still do, hints and messages included, unless the key watered them or
-  // bought a total that differs. A new field is random, so that question is left out.
+  // bought a total that differs. A new field is random, so the keys that ask for one are left out.
   claim result
 
-  spec looked_alike = a.looks_like(b) and a.question != :new_field
+  spec looked_alike = a.looks_like(b) and not asks_for_new_field(a, key)
   press(edit a, key)
   press(edit b, key)
 
