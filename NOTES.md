@@ -5,6 +5,13 @@
   ditches would leave little to reason with.
 - Do plots that meet only at a corner count as connected? Here they don't.
 - Does a long pass use more battery than a short one? Here every pass uses one charge.
+- Should a hint find all that the passes decide? Here it stops at a supposition of two steps. On
+  terrace 60, fly every row and column and follow the hints: they say to guess, though only one
+  answer fits. A full search would always find it, but couldn't explain it in a few lines.
+- Should a hint avoid a pass whose total the others already give? Here it doesn't. On about four
+  delta fields in ten it has every row and column flown, though the last is just a subtraction.
+  Avoiding that would change par, and the field that a number deals.
+- Should q ask first in a window that's too small? Here it doesn't, so it can lose a round under way.
 
 ## Rules that must always hold
 1. Every pass tells me the exact number of dry plots along its whole line.

@@ -101,8 +101,9 @@ as noted. They cover the calls that return, so they don't rule out a panic.
   no code with the solver also checks that small fields have one answer.
 
 ## What's checked in other ways
-- The compiler keeps the true field private, and the limits in package.stet stop the code for hints
-  and drawing from directly calling what flies, waters or deals.
+- The compiler keeps the true field private. The limits in package.stet stop the modules that choose
+  hints and draw the screen from directly calling what flies, waters or deals. They don't stop app
+  and controls, which handle the keys and list them at the bottom of the screen.
 - Indexes and arithmetic that aren't proved safe are checked as the game runs, as is that a pass is
   aimed from inside the field.
 
