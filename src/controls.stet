@@ -73,6 +73,10 @@ pub fn hides_the_field(edit a: App, edit b: App, key: Key) -> ProofOnly<Bool> {
   press(edit a, key)
   press(edit b, key)
 
+  // Backing out of a new field changes neither game. Saying so spares the prover a long search.
+  prove if looked_alike and (old a).question == :new_field { a.game == (old a).game }
+  prove if looked_alike and (old b).question == :new_field { b.game == (old b).game }
+
   // These compare the games a part at a time, which is as much as the prover can follow at once.
   prove if looked_alike { a.game.is_watered == b.game.is_watered }
   prove if looked_alike { a.game.marks == b.game.marks }
