@@ -1,17 +1,10 @@
 # Notes
 
 ## Open questions about the spec
-- Are the blocked ditches shown? Here they are: each sits on a plot, and that plot is dry. Hidden
-  ditches would leave little to reason with.
-- Do plots that meet only at a corner count as connected? Here they don't.
-- Does a long pass use more battery than a short one? Here every pass uses one charge.
-- Should a hint find all that the passes decide? Here it stops at a supposition of two steps. On
-  terrace 60, fly every row and column and follow the hints: they say to guess, though only one
-  answer fits. A full search would always find it, but couldn't explain it in a few lines.
-- Should a hint avoid a pass whose total the others already give? Here it doesn't. On about four
-  delta fields in ten it has every row and column flown, though the last is just a subtraction.
-  Avoiding that would change par, and the field that a number deals.
-- Should q ask first in a window that's too small? Here it doesn't, so it can lose a round under way.
+- While saving fails, should q and n warn if all that's unsaved is a mark, a hint or a watering? Here
+  they warn whenever the screen says "Not saved", since those would be lost too.
+- Should the game start if its save can be read, but nothing can be written beside it? Here it does,
+  and says "Not saved" at the first change. Until it can write there, it can't keep a second game out.
 
 ## Rules that must always hold
 1. Every pass tells me the exact number of dry plots along its whole line.
@@ -22,26 +15,45 @@
 6. I never fly more passes than the battery allows, and never pay twice for the same line.
 7. The farmer waters exactly the plots that I marked dry, and I win only if those are the dry ones.
 8. Until I water, the game tells me nothing of the field but its level, number, par and ditches, and
-   the totals that I've bought.
+   the totals that I've bought. Nor does the save.
+9. Unless the screen said "Not saved", I come back to exactly the round that I left. No way of
+   stopping gives back a charge, a hint or a watering.
+10. Once a round is closed, its result never changes, and playing one field never alters another's
+    round.
+11. The logbook's counts, stars and runs are exactly those of the rounds that it lists.
+12. No save, however edited, makes the game show a false total or overdraw the battery.
+13. A save that can't be read, is damaged or is in use by another game is left untouched.
+14. A level and a number always deal the same field. The save relies on that, as it holds no field.
 
 ## Other rules that a player would notice
 - The number of dry plots in the whole field is never told. Patches may merge.
 - The battery has three to five passes more than par. Passes that are chosen badly can still leave
   a field undecided, and then the player has to guess.
+- Every pass uses one charge, however long its line is.
 - A corner plot is a diagonal by itself, and can be flown like any other.
 - A blank plot isn't watered, so marking plots wet is optional.
 - A total agrees as soon as that many plots on its line are marked dry. It clashes if more are, or
   if too few blank plots are left to reach it.
 - A blocked ditch's plot starts marked dry, and can't be changed.
 - Undo takes back marks, and never a pass.
-- Hints are free, but are counted at the end. They never fly a pass.
+- Hints use no charge, but are counted, and cost the third star. They never fly a pass. A hint that
+  was showing doesn't come back with its round, and asking for it again counts again.
 - A hint follows a supposition for at most two steps, so it can miss what a longer argument shows.
   No field needs more than that with the passes that the hints suggest.
-- A hint suggests the unflown line that crosses the most plots that it can't settle. It says to guess
-  only if the battery is flat or there's no such line, and says which.
+- A hint suggests the unflown line that crosses the most plots that it can't settle, even if the
+  other totals already give that line's. It says to guess only if the battery is flat or there's no
+  such line, and says which. It adds that every total must agree, and every dry plot join a ditch.
 - A hint builds on a mark only if it can deduce that mark itself.
-- Watering always asks first, and quitting does if a pass has been flown in an unfinished round.
+- Watering always asks first. Quitting, a new field and Enter in the logbook warn only in an unwatered
+  practice round that has a pass, or while the screen says "Not saved".
 - Ctrl-C quits without asking, Ctrl-Z suspends, Ctrl-L redraws and Ctrl-H is Backspace. Any other key
-  with Ctrl or Alt, and Shift with an arrow or Tab, only closes the help or a question.
-- Only a win is compared with par. Nothing is saved between runs.
+  with Ctrl or Alt, and Shift with an arrow or Tab, only closes the help, the logbook or a question.
+- Only a win is compared with par. Its second and third stars don't depend on each other.
+- A round is kept from its first pass, mark, hint or watering, even if that mark is then undone. Only
+  those and undo change it, so resuming a round doesn't move it up the logbook.
+- `--field` without `--level` means a nursery field.
+- If every field of a level is in the logbook, asking for a new one resumes or practices one of them.
+- After saving fails, it's tried again at each change to a round, even in practice, and on going to
+  another round.
+- An empty file is a damaged save, and not a missing one.
 - In a window smaller than 80 by 24, play waits, and q quits without asking.
