@@ -18,7 +18,7 @@ pub fn hint_text(shown: Hint) -> Text {
       + "most unsettled plots, so try flying it."
     :guess(obstacle) =>
       "I can't get any more from your passes, and {excuse(obstacle)}. Fill in the "
-        + "rest so that every total agrees, and press w."
+        + "rest, and press w. Every total must agree, and every dry plot must join a ditch."
     :ready_to_water => "Your passes leave only one answer, and you've marked it. Press w to water."
   }
 }

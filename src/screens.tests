@@ -29,6 +29,17 @@ pub fn runs_shown(frame: Frame, palette: ColorSupport) -> List<Run> {
   terminal.frame(0).runs().flat_map(row => row)
 }
 
+// Returns the words to the right of the field and above the keys, as one line.
+pub fn side_panel(screen: Str) -> Text {
+  lines = screen.lines()
+  top = lines.find_where(line => line.contains("Battery")) else panic("no battery in {screen}")
+  edge = lines[top].cut_text("Battery").0.size
+  beside = lines[top..lines.size - 2].map(
+    line => line.pad_end(edge).char_list()[edge..].map(cell => "{cell}").join("")
+  )
+  beside.join(" ").words().list().join(" ")
+}
+
 // A plot's row and column, counting from 0.
 pub data Place { row: Int, column: Int }
 

@@ -298,6 +298,19 @@ test "a hint doesn't suggest a pass that the battery can't pay for" {
   expect type_keys(edit state, "h").contains("Fill in")
 }
 
+test "the hint that says to guess gives both rules, and fits the screen" {
+  var state = App.new(puzzle.deal(:terrace, 60))
+  _ = type_keys(edit state, "\r{down}".repeat(6) + "|" + "\r{right}".repeat(6) + "h")
+  while state.hint is some(shown) and shown is not :guess(_) {
+    _ = type_keys(edit state, if shown is :fly(_) { "\rh" } else { "hh" })
+  }
+
+  expect screens.side_panel(type_keys(edit state, "")).ends_with(
+    "I can't get any more from your passes, and the battery is flat. Fill in the rest, and press w. "
+      + "Every total must agree, and every dry plot must join a ditch."
+  )
+}
+
 test "marking a blocked ditch says why nothing changed" {
   expect screen_after("o").contains("This plot's ditch is blocked")
 }
