@@ -9,6 +9,6 @@ limits src/main.stet
   // or dealing the field again from its number.
   only src/app, src/puzzle may use src/game.Game.fly
   only src/controls may use src/app.App.fly, src/game.Game.water
-  only src/puzzle may use src/game.Game.new, src/field.grow
+  only src/puzzle may use src/game.Game.new, src/game.Game.resume, src/field.grow
   only src/main, src/controls may use src/puzzle.deal
   only src/view may use src/controls.press

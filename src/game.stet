@@ -2,6 +2,7 @@
 import ./chart { Chart, Soil }
 import ./field { Field }
 import ./grid { Direction, Line, Plot }
+import ./moves { Flight, Marking, Moves }
 import ./survey { Pass, Survey }
 
 pub type Game {
@@ -9,9 +10,9 @@ pub type Game {
   // How many passes may be flown in all.
   pub readonly allowance: Size,
   pub readonly survey: Survey,
-  // The player's guesses, and what they were before each change.
+  // The player's guesses, and the changes that led to them.
   pub readonly marks: Chart,
-  earlier_marks: List<Chart> = [],
+  markings: List<Marking> = [],
   pub readonly is_watered: Bool = false,
 }
   // Every total that was reported is exact.
@@ -25,7 +26,9 @@ pub type Game {
 
   // A blocked ditch's plot is always marked dry, however far back the marks are undone.
   claim @marks.has_dry(@survey.ditches)
-  claim every earlier in @earlier_marks { earlier.has_dry(@survey.ditches) }
+
+  // The changes that can be undone account for every mark.
+  claim every plot: Plot { @marks.soil[plot] == soil_after(@markings, @survey, plot) }
 
   // The field never changes after play begins, and nor does the allowance.
   claim every method { @truth == old @truth and @allowance == old @allowance }
@@ -41,6 +44,37 @@ pub fn Game.new(truth: Field, allowance: Size) -> Game {
 
   known = Survey.of(truth)
   Game { truth, allowance, survey: known, marks: Chart.start(known) }
+}
+
+// Plays a round again from its moves, and measures each total afresh. It fails with a Refusal.
+pub fn Game.resume(truth: Field, allowance: Size, made: Moves) -> Game {
+  var round = Game.new(truth, allowance)
+  for flight in made.flights { _ = round.fly(flight.origin, flight.direction) }
+
+  Game { ..round, marks: marks_after(made.markings, round.survey), markings: made.markings }
+}
+
+pub fn Game.moves(self) -> Moves {
+  flights = @survey.passes.map(pass => Flight {
+    origin: pass.line.plots[0],
+    direction: pass.line.direction,
+  })
+
+  Moves { flights, markings: @markings }
+}
+
+// Returns a plot's mark after these changes.
+spec fn soil_after(markings: [Marking], known: Survey, plot: Plot) -> Soil {
+  if known.ditches.has(plot) { return :dry }
+  latest = markings.last_where(marking => marking.plots.has(plot))
+  latest?.soil else Chart.start(known).soil[plot]
+}
+
+fn marks_after(markings: [Marking], known: Survey) -> Chart {
+  var marks = Chart.start(known)
+  for marking in markings { marks.fill(marking.plots, marking.soil) }
+
+  marks.filled(known.ditches, :dry)
 }
 
 pub spec fn Game.is_played_on(self, paddy: Field) -> Bool { @truth == paddy }
@@ -59,7 +93,7 @@ pub spec fn Game.looks_like(self, other: Game) -> Bool {
     and @allowance == other.allowance
     and @survey == other.survey
     and @marks == other.marks
-    and @earlier_marks == other.earlier_marks
+    and @markings == other.markings
 }
 
 pub fn Game.charges_left(self) -> Size {
@@ -122,15 +156,15 @@ pub fn Game.mark(edit self, plots: [Plot], soil: Soil) {
 
   changed = plots.filter(plot => @marks.soil[plot] != soil and not @survey.ditches.has(plot))
   if @is_watered or changed.is_empty() { return }
-  @earlier_marks.push(@marks)
   @marks.fill(changed, soil)
+  @markings.push(Marking { plots: changed, soil })
 }
 
 // Takes back the last change to the marks. A pass can't be taken back.
 pub fn Game.undo(edit self) {
   claim @survey == old @survey and @is_watered == old @is_watered
 
-  if not @is_watered and @earlier_marks.pop() is some(marks) { @marks = marks }
+  if not @is_watered and @markings.pop() is not none { @marks = marks_after(@markings, @survey) }
 }
 
 // Commits to the marks. The farmer waters the plots that are marked dry.
@@ -181,5 +215,5 @@ pub proof fn answers_hide_the_field(a: Game, b: Game, line: Line, plot: Plot, ou
   require a.looks_like(b)
   claim a.charges_left() == b.charges_left() and a.refusal(line) == b.refusal(line)
   claim a.outcome(plot) == b.outcome(plot) and a.count(outcome) == b.count(outcome)
-  claim a.is_won() == b.is_won()
+  claim a.is_won() == b.is_won() and a.moves() == b.moves()
 }

@@ -58,3 +58,32 @@ test "marking just the dry plots wins, with the rest left blank" {
   round.water()
   expect round.is_won()
 }
+
+test "a round comes back from its moves, and so does each step of its undo" (
+  choices: List<(u8, u8, Direction, Soil)>,
+) {
+  var round = small_game(5)
+  for (action, place, direction, soil) in choices.first_items(40) {
+    plot = grid.plots(4)[place % 16]
+    match action % 4 {
+      0 => _ = round.fly(plot, direction) catch _ {}
+      1 => round.mark([plot], soil)
+      2 => round.mark(Line.through(4, plot, direction).plots, soil)
+      else => round.undo()
+    }
+
+    expect round.moves().are_possible(4, 5)
+    expect Game.resume(round.truth, 5, round.moves()) == round
+  }
+}
+
+test "moves that were tampered with can't overdraw the battery or wet a ditch" {
+  paddy = small_game(1).truth
+  flights = [
+    Flight { origin: at("A1"), direction: :row },
+    Flight { origin: at("A2"), direction: :row },
+  ]
+  expect Game.resume(paddy, 1, Moves { flights }) fails :flat_battery
+  markings = [Marking { plots: [at("A1")], soil: :wet }]
+  expect Game.resume(paddy, 1, Moves { markings }).marks == small_game(1).marks
+}

@@ -63,7 +63,7 @@ pub fn plot_name(plot: Plot) -> Text { "{column_name(column_of(plot))}{row_of(pl
 pub type Direction = row | column | falling | rising
 
 // Returns a number that all the plots of one line in this direction share.
-fn Direction.lane(self, plot: Plot) -> Int {
+pub fn Direction.lane(self, plot: Plot) -> Int {
   match self {
     :row => row_of(plot)
     :column => column_of(plot)

@@ -3,6 +3,7 @@ import random
 import ./field { Field }
 import ./game { Game }
 import ./grid { Side }
+import ./moves { Moves }
 import ./survey { Survey }
 import ./surveyor
 
@@ -60,6 +61,9 @@ pub fn Puzzle.start(self) -> Game {
 
   Game.new(@truth, @level.allowance)
 }
+
+// It fails with a Refusal if the moves aren't possible on this level.
+pub fn Puzzle.resume(self, made: Moves) -> Game { Game.resume(@truth, @level.allowance, made) }
 
 // Buys the solution's passes in a real round. Nothing calls this: it's here for its claim.
 pub fn Puzzle.is_decided_in_play(self) -> ProofOnly<Bool> {
