@@ -20,9 +20,11 @@ pub table Level | side: Side | ditches: Size | least_dry: Size | most_dry: Size 
 const least_spare_passes = 3
 const most_spare_passes = 5
 
-const max_field_number = 999_999
+pub const max_field_number = 999_999
 
 pub type FieldNumber = Int where 1 <= it <= max_field_number
+
+pub data FieldId { level: Level, number: FieldNumber }
 
 pub fn random_number() -> FieldNumber { 1 + Random.below(max_field_number) }
 
