@@ -8,7 +8,8 @@ limits src/main.stet
   // another way: by flying or watering a copy of the round, comparing that with a round of their own,
   // or dealing the field again from its number.
   only src/app, src/puzzle may use src/game.Game.fly
+  only src/app may use src/puzzle.Puzzle.resume
   only src/controls may use src/app.App.fly, src/game.Game.water
   only src/puzzle may use src/game.Game.new, src/game.Game.resume, src/field.grow
   only src/main, src/controls may use src/puzzle.deal
-  only src/view may use src/controls.press
+  only src/view may use src/controls.handle, src/controls.press

@@ -4,7 +4,9 @@ import ./field { Field }
 import ./game { Game }
 import ./grid { Direction, Line, Plot, Side }
 import ./hint { Hint }
-import ./puzzle { FieldNumber, Level, Puzzle }
+import ./logbook { Logbook, Round, State, Stars }
+import ./moves { Moves }
+import ./puzzle { FieldId, FieldNumber, Level, Puzzle }
 import ./words
 
 // Something that has to be answered before play goes on.
@@ -16,6 +18,9 @@ pub data App {
   number: FieldNumber,
   // How many passes the surveyor needed for this field.
   par: Size,
+  book: Logbook = Logbook.new(),
+  // Whether this field's round was closed already, so that the player has seen its answer.
+  is_practice: Bool = false,
   cursor: Plot = 0,
   direction: Direction = :row,
   message: Text = "",
@@ -39,22 +44,62 @@ pub spec fn App.looks_like(self, other: App) -> Bool {
   @game.looks_like(other.game) and App { ..self, game: other.game } == other
 }
 
-pub fn App.new(dealt: Puzzle) -> App {
+// Starts a field, resumes it if its round is open, or practices it if that's closed.
+pub fn App.new(dealt: Puzzle, take book: Logbook = Logbook.new()) -> App {
   claim result.is_consistent()
   claim result.game == dealt.start() and result.par == dealt.par()
 
-  App {
+  kept = book.round_on(dealt.id())
+  fresh = App {
     game: dealt.start(),
     level: dealt.level,
     number: dealt.number,
     par: dealt.par(),
+    book,
     message: words.welcome,
   }
+
+  round = kept else return fresh
+  :open(made) = round.state else return App { ..fresh, is_practice: true, message: words.practice }
+  game = dealt.resume(made) catch _ { panic("a kept round's moves are possible") }
+  App { ..fresh, game, hints_taken: round.hints, message: words.welcome_back }
 }
 
-// Returns whether leaving now would lose any passes.
-pub fn App.is_under_way(self) -> Bool {
-  not @game.is_watered and not @game.survey.passes.is_empty()
+pub fn App.field_id(self) -> FieldId { FieldId { level: @level, number: @number } }
+
+// Returns this round as the logbook would keep it.
+pub fn App.round(self) -> Round {
+  passes = @game.survey.passes.size
+  state: State = if not @game.is_watered {
+    :open(@game.moves())
+  } else if @game.is_won() {
+    :won(passes)
+  } else {
+    :lost(passes)
+  }
+
+  Round { field: @field_id(), par: @par, hints: @hints_taken, state }
+}
+
+// Brings the logbook up to date with this round, and returns whether that changed it.
+pub fn App.keep_round(edit self) -> Bool {
+  round = @round()
+  has_changed = match @book.round_on(round.field) {
+    some(kept) => not kept.is_closed() and kept.value != round
+    none => round.hints > 0 or round.state != :open(Moves {})
+  }
+
+  if has_changed { @book.keep(round) }
+  has_changed
+}
+
+pub fn App.stars(self) -> Stars {
+  if @is_practice { 0 } else { @round().stars() }
+}
+
+// Returns whether to warn the player before leaving this round.
+pub fn App.would_lose_passes(self) -> Bool {
+  @is_practice and not @game.is_watered and not @game.survey.passes.is_empty()
 }
 
 pub fn App.side(self) -> Side { @game.survey.side }

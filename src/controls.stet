@@ -2,7 +2,7 @@
 import extra/term_ui as ui
 import extra/tui { Event, Key }
 import ./app { App, Question }
-import ./puzzle { Level }
+import ./puzzle { FieldId, Level }
 
 // Returns the key that an event counts as, or none if it's not for the game.
 pub table key_in(event: Event) -> Key? {
@@ -18,6 +18,12 @@ pub table key_in(event: Event) -> Key? {
 
 spec fn asks_for_new_field(state: App, key: Key) -> Bool {
   not state.is_help_open and state.question == :new_field and key is :enter | :char('1'..='4')
+}
+
+// Presses a key, and keeps whatever it has changed.
+pub fn handle(edit state: App, key: Key) {
+  press(edit state, key)
+  _ = state.keep_round()
 }
 
 pub fn press(edit state: App, key: Key) {
@@ -108,7 +114,7 @@ fn dispatch(edit state: App, key: Key) {
 
   if state.question.take() is some(question) { return answer(edit state, question, key) }
   match key {
-    :char('q') if state.is_under_way() => state.question = :quit
+    :char('q') if state.would_lose_passes() => state.question = :quit
     :char('q') => ui.quit()
     :char('?') => state.is_help_open = true
     :char('n') => state.question = :new_field
@@ -121,10 +127,14 @@ fn answer(edit state: App, question: Question, key: Key) {
   match question {
     :water => if key == :char('y') { state.game.water() }
     :new_field => if chosen_level(key, state.level) is some(level) {
-      state = App.new(puzzle.deal(level, puzzle.random_number()))
+      go_to(edit state, state.book.unplayed_from(FieldId { level, number: puzzle.random_number() }))
     }
     :quit => if key == :char('y') { ui.quit() }
   }
+}
+
+fn go_to(edit state: App, wanted: FieldId) {
+  state = App.new(puzzle.deal(wanted.level, wanted.number), state.book)
 }
 
 fn chosen_level(key: Key, current: Level) -> Level? {

@@ -27,7 +27,7 @@ test "Ctrl-C isn't a success" {
 
 test "Ctrl-C works in the help and at a question" {
   run_as_written()
-  Stdin.after(1s, each("?", "w", "n", "\rq") + "\x03")
+  Stdin.after(1s, each("?", "w", "n") + "\x03")
   expect main() == 130
 }
 
@@ -63,10 +63,8 @@ test "a level or a field that doesn't exist is refused" {
   expect main() == 2
 }
 
-test "after a pass, q quits only if it's confirmed" {
+test "after a pass, q quits without asking" {
   run_as_written()
-  Stdin.after(1s, "\rqn")
-  Stdin.after(2s, "?")
-  Stdin.after(3s, " qy")
-  expect main() == 0 and Stdout.out.contains("Backspace")
+  Stdin.after(1s, "\rq")
+  expect main() == 0
 }

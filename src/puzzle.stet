@@ -56,6 +56,8 @@ pub fn deal(level: Level, number: FieldNumber) -> Puzzle {
   }
 }
 
+pub fn Puzzle.id(self) -> FieldId { FieldId { level: @level, number: @number } }
+
 pub fn Puzzle.par(self) -> Size { @solution.passes.size }
 
 pub fn Puzzle.start(self) -> Game {

@@ -22,6 +22,25 @@ pub fn frame_after(edit state: App, keys: Str) -> Frame {
 
 pub fn type_keys(edit state: App, keys: Str) -> Text { frame_after(edit state, keys).text() }
 
+// Returns the keys that move the cursor to this plot from anywhere.
+fn keys_to(name: Str) -> Text {
+  up.repeat(7) + left.repeat(7) + down.repeat(name[1] - '1') + right.repeat(name[0] - 'A')
+}
+
+// Returns the keys that fly each of these rows and columns, as in "2 C".
+pub fn fly(lines: Str) -> Text {
+  lines.words()
+    .map(line => if line[0].is_digit() {
+      keys_to("A{line}") + "-\r"
+    } else {
+      keys_to("{line}1") + "|\r"
+    })
+    .join("")
+}
+
+// Returns the keys that mark each of these plots dry, as in "C2 D2".
+pub fn mark_dry(plots: Str) -> Text { plots.words().map(name => keys_to(name) + "x").join("") }
+
 // Returns a frame's text, in the colors that a terminal with this palette would show.
 pub fn runs_shown(frame: Frame, palette: ColorSupport) -> List<Run> {
   var terminal = tui.Pane.new(80, 24, 0)

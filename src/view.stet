@@ -38,7 +38,7 @@ pub fn show(edit state: App) {
 
     ui.on_event(event => {
       key = controls.key_in(event) else return false
-      controls.press(edit state, key)
+      controls.handle(edit state, key)
       true
     })
   })
@@ -62,6 +62,7 @@ fn title(state: App) {
   ui.styled_text([
     Run { text: " Passes Over the Paddy", style: Style { color: :green, bold: true } },
     Run { text: "   {state.level.name} field {state.number}, par {state.par}", style: muted },
+    Run { text: if state.is_practice { ", practice" } else { "" } },
   ])
 }
 
@@ -81,7 +82,7 @@ fn side_panel(state: App) {
 fn ask(state: App, question: Question) {
   text = match question {
     :water => words.water_question(state.game)
-    :new_field => words.new_field_question(state.is_under_way())
+    :new_field => words.new_field_question(state.would_lose_passes())
     :quit => "Quit, and leave this field unwatered?"
   }
 
@@ -145,7 +146,11 @@ fn harvest(state: App) {
     ("Not quite right.", Color.yellow)
   }
 
-  ui.label(headline, style: Style { color, bold: true })
+  ui.column(() => {
+    ui.label(headline, style: Style { color, bold: true })
+    ui.label(words.stars_earned(state.stars(), state.is_practice))
+  })
+
   ui.column(
     () => for outcome in Outcome.all {
       look = board.outcome_look(outcome)

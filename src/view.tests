@@ -11,6 +11,13 @@ fn small_app() -> App {
   App { game: Game.new(field_of("D#.. .#.. .##. ...D"), 6), level: :nursery, number: 1, par: 4 }
 }
 
+// Returns the same field, after a round on it has been closed.
+fn small_practice() -> App {
+  var closed = small_app()
+  _ = type_keys(edit closed, "wy")
+  App { ..small_app(), book: closed.book, is_practice: true }
+}
+
 fn screen_after(keys: Str) -> Text {
   var state = small_app()
   type_keys(edit state, keys)
@@ -89,7 +96,7 @@ fn hue(color: Color) -> Color {
 
 test "all that's on the screen stands out from its background, in any palette" {
   palette = each(colors.ColorSupport.all)
-  var state = small_app()
+  var state = small_practice()
 
   // This tour has every mark, verdict and outcome, the drone, a hint, the help and each question.
   tour = "\r,{right},x,{right},x,{right},o,{down},|,\r,h,?,?,q,n,n,n,w,y".split(',')
@@ -110,11 +117,12 @@ test "the right marks win" {
 }
 
 test "quitting asks first if passes would be lost" {
-  expect screen_after("\rq").contains("Quit, and leave")
+  var state = small_practice()
+  expect type_keys(edit state, "\rq").contains("Quit, and leave")
 }
 
 fn quits_after(keys: Str, size: (Int, Int) = (80, 24)) -> Bool {
-  var state = small_app(), session = ui.Session.new(size)
+  var state = small_practice(), session = ui.Session.new(size)
   state.fly()
   session.send_keys(keys)
   _ = session.render((edit provider) => with ui.View = edit provider { show(edit state) })
@@ -179,10 +187,10 @@ fn keys_to_follow(shown: Hint) -> List<Key> {
 }
 
 test "n deals a fresh field at the chosen level" {
-  var state = small_app()
+  var state = small_practice()
   expect type_keys(edit state, "\rhn").contains("Give up this field")
   expect type_keys(edit state, "3").contains("valley field")
-  expect state == App.new(puzzle.deal(:valley, state.number))
+  expect state == App.new(puzzle.deal(:valley, state.number), small_practice().book)
   expect type_keys(edit state, "wyn\r").contains("18 of 18 passes left")
 }
 
@@ -243,7 +251,7 @@ table answers_to(opener: Str) -> List<Key> {
 test "every key but an answer goes back from the help or a question, and does nothing else" {
   set_time_limit(120s)
   opener = each("?", "w", "q", "n")
-  var playing = small_app()
+  var playing = small_practice()
   _ = type_keys(edit playing, "\r{right}x")
   for event in keystrokes() {
     if event is :key(key, :plain) and answers_to(opener).has(key) { continue }
@@ -355,8 +363,9 @@ test "two fields with the same totals look the same until they're watered" (seed
   paddy = field.grow(5, 2, rng.between(5, 12), edit rng)
   twin = near_twin(paddy, edit rng)
   if Set.of(twin.dry) == Set.of(paddy.dry) { return }
-  var a = App { ..small_app(), game: Game.new(paddy, 8) }
-  var b = App { ..small_app(), game: Game.new(twin, 8) }
+  start = if rng.chance(0.5) { small_app() } else { small_practice() }
+  var a = App { ..start, game: Game.new(paddy, 8) }
+  var b = App { ..start, game: Game.new(twin, 8) }
 
   // Random keys would seldom find the answer, which is when a leak is likeliest.
   if rng.chance(0.5) {
@@ -368,13 +377,14 @@ test "two fields with the same totals look the same until they're watered" (seed
     [up, down, down, left, right, right] + "\t \r \r \r h h h x o X O u ? w q n".split(' ').list()
   for _ in 0..60 {
     key = keys[rng.below(keys.size)]
-    if key == "q" and not a.is_under_way() { continue }
+    if key == "q" and not a.would_lose_passes() { continue }
     if key == "\r" and a.question == :new_field { continue }
     if key == "\r" and paddy.count_dry(a.aimed_line()) != twin.count_dry(a.aimed_line()) {
       continue
     }
 
     expect frame_after(edit a, key).runs() == frame_after(edit b, key).runs() and a.hint == b.hint
+    expect a.book == b.book
   }
 
   expect type_keys(edit a, "-wy") != type_keys(edit b, "-wy")

@@ -1,10 +1,16 @@
 // What the game says to the player.
 import ./game { Game, Outcome, Refusal }
 import ./grid { Line }
+import ./logbook { Stars }
 import ./puzzle { Level }
 
 pub const welcome = "Dryness spreads side to side from each blocked ditch ◆. Fly passes to count "
   + "the dry plots, mark them with x, and press w to water them.\n\nPress ? for the rules."
+
+pub const welcome_back = "Here's your round, as you left it.\n\nPress ? for the rules."
+
+pub const practice =
+  "You've seen this field's answer, so this is practice. It earns no stars, and isn't kept."
 
 pub const ditch_is_dry = "This plot's ditch is blocked, so it's certainly dry."
 
@@ -30,8 +36,8 @@ pub fn water_question(round: Game) -> Text {
   "{question} {unmet.with_noun("total doesn't", "totals don't")} agree with your marks."
 }
 
-pub fn new_field_question(is_under_way: Bool) -> Text {
-  var text = if is_under_way {
+pub fn new_field_question(would_lose_passes: Bool) -> Text {
+  var text = if would_lose_passes {
     "Give up this field for a new one?\n"
   } else {
     "Which field next?\n"
@@ -51,6 +57,13 @@ pub table outcome(seen: Outcome) -> Str {
   :withered => "dry, and missed"
   :flooded  => "wet, and flooded"
   :healthy  => "wet, and left alone"
+}
+
+pub fn star_row(stars: Stars) -> Text { "★".repeat(stars) + "☆".repeat(logbook.max_stars - stars) }
+
+pub fn stars_earned(stars: Stars, is_practice: Bool) -> Text {
+  count = if stars == 0 { "no stars" } else { stars.with_noun("star", "stars") }
+  "{star_row(stars)} {count}{if is_practice { " in practice" } else { "" }}"
 }
 
 // Beating par means nothing with the wrong answer, so only a win is compared with it.

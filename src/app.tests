@@ -1,0 +1,65 @@
+import ./screens { fly, mark_dry, type_keys }
+
+fn nursery(number: FieldNumber, book: Logbook = Logbook.new()) -> App {
+  App.new(puzzle.deal(:nursery, number), book)
+}
+
+fn after(keys: Str, number: FieldNumber, book: Logbook = Logbook.new()) -> App {
+  var state = nursery(number, book)
+  _ = type_keys(edit state, keys)
+  state
+}
+
+fn screen_after(keys: Str, number: FieldNumber, book: Logbook = Logbook.new()) -> Text {
+  var state = nursery(number, book)
+  type_keys(edit state, keys)
+}
+
+test "a round is kept from its first pass, mark, hint or watering" {
+  expect after(each("\r", "x", "xu", "h", "wy"), 2).book.rounds.size == 1
+  expect after(each("", screens.down, "\t", "u", "\x7f", "?", "wn", "n1"), 2).book.rounds.is_empty()
+}
+
+test "the reveal shows a star for the win, one for par and one for no hints" {
+  dry = mark_dry("B4 C4 D4 A5 B5 D5")
+  expect screen_after(fly("1 2 3 4 5 A B C") + dry + "wy", 4).contains("★★★ 3 stars")
+  expect screen_after(fly("1 2 3 4 5 A B C D") + dry + "wy", 4).contains("★★☆ 2 stars")
+  expect screen_after("h" + fly("1 2 3 4 5 A B C D") + dry + "wy", 4).contains("★☆☆ 1 star")
+  expect screen_after("wy", 4).contains("☆☆☆ no stars")
+}
+
+test "n leaves the old round open, with no warning, and it comes back as it was" {
+  left = after(fly("3 B") + mark_dry("A1 B1") + "h", 2)
+  var state = copy left
+  expect type_keys(edit state, "n").contains("Which field next?")
+  _ = type_keys(edit state, "1\rx")
+  back = nursery(2, state.book)
+  expect back.game == left.game and back.hints_taken == 1 and not back.is_practice
+}
+
+test "resuming a round doesn't count as changing it" {
+  book = after("\r", 4, after("\r", 2).book).book
+  expect after("{screens.down}\t?", 2, book).book == book
+}
+
+test "n passes over a field that's in the logbook" {
+  var state = after(each("\r", "wy"), 2)
+  Random.below.answer_next(1)
+  expect type_keys(edit state, "n1").contains("nursery field 3,")
+}
+
+test "a closed field is practice, which starts afresh, earns nothing and isn't kept" {
+  book = after("\rhwy", 3).book
+  var state = nursery(3, book)
+  screen = type_keys(edit state, "")
+  expect screen.lines()[0].contains("practice") and screen.contains("12 of 12")
+  harvest = type_keys(edit state, fly("2") + mark_dry("A2 B2 A3 B3 C3 A4 A5 B5") + "wy")
+  expect harvest.contains("A perfect survey!") and harvest.contains("☆☆☆ no stars in practice")
+  expect state.book == book
+}
+
+test "practice warns only once it has a pass to lose" {
+  book = after("wy", 3).book
+  expect screen_after("\rn", 3, book).contains("Give up this field")
+  expect screen_after(each("xh", "\rwy") + "n", 3, book).contains("Which field next?")
+}
