@@ -10,7 +10,7 @@ import ./puzzle { FieldId, FieldNumber, Level, Puzzle }
 import ./words
 
 // Something that has to be answered before play goes on.
-pub type Question = water | new_field | quit
+pub type Question = water | new_field | chosen_round | quit
 
 pub data App {
   game: Game,
@@ -26,6 +26,8 @@ pub data App {
   message: Text = "",
   question: Question? = none,
   is_help_open: Bool = false,
+  // The chosen row of the logbook's list, while that's open.
+  logbook_row: Size? = none,
   hint: Hint? = none,
   hints_taken: Size = 0,
   // The plots that the drone has yet to be drawn over. The total is known already, so play goes on.

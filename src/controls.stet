@@ -113,11 +113,13 @@ fn dispatch(edit state: App, key: Key) {
   }
 
   if state.question.take() is some(question) { return answer(edit state, question, key) }
+  if state.logbook_row is some(row) { return browse(edit state, row, key) }
   match key {
     :char('q') if state.would_lose_passes() => state.question = :quit
     :char('q') => ui.quit()
     :char('?') => state.is_help_open = true
     :char('n') => state.question = :new_field
+    :char('l') => state.logbook_row = 0
     else => if not state.game.is_watered { play(edit state, key) }
   }
 }
@@ -129,7 +131,26 @@ fn answer(edit state: App, question: Question, key: Key) {
     :new_field => if chosen_level(key, state.level) is some(level) {
       go_to(edit state, state.book.unplayed_from(FieldId { level, number: puzzle.random_number() }))
     }
+    :chosen_round => if key == :char('y') { go_to_chosen(edit state) }
     :quit => if key == :char('y') { ui.quit() }
+  }
+}
+
+// The choice stops at the ends of the list.
+fn browse(edit state: App, row: Size, key: Key) {
+  match key {
+    :up => if row > 0 { state.logbook_row = row - 1 }
+    :down => if row + 1 < state.book.rounds.size { state.logbook_row = row + 1 }
+    :enter if state.book.rounds.is_empty() => state.logbook_row = none
+    :enter if state.would_lose_passes() => state.question = :chosen_round
+    :enter => go_to_chosen(edit state)
+    else => state.logbook_row = none
+  }
+}
+
+fn go_to_chosen(edit state: App) {
+  if state.logbook_row is some(row) and state.book.listed(row) is some(round) {
+    go_to(edit state, round.field)
   }
 }
 
@@ -184,7 +205,16 @@ pub fn legend(state: App) -> List<List<(Text, Text)>> {
   }
 
   if state.question is not none { return [[("y", "yes"), ("other keys", "go back")]] }
-  if state.game.is_watered { return [[("n", "new field"), ("q", "quit")]] }
+  if state.logbook_row is some(row) {
+    chosen = state.book.listed(row) else return [[("Esc", "go back")]]
+    action = if chosen.is_closed() { "practice" } else { "resume" }
+    return [[("Up Down", "choose"), ("Enter", action), ("other keys", "go back")]]
+  }
+
+  if state.game.is_watered {
+    return [[("n", "new field"), ("l", "logbook"), ("q", "quit")]]
+  }
+
   [
     [
       ("arrows", "move"),
@@ -196,6 +226,13 @@ pub fn legend(state: App) -> List<List<(Text, Text)>> {
       ("?", "help"),
       ("q", "quit"),
     ],
-    [("x", "dry"), ("o", "wet"), ("Space", "cycle"), ("X O", "fill the line"), ("u", "undo")],
+    [
+      ("x", "dry"),
+      ("o", "wet"),
+      ("Space", "cycle"),
+      ("X O", "fill the line"),
+      ("u", "undo"),
+      ("l", "logbook"),
+    ],
   ]
 }

@@ -18,11 +18,13 @@ const keys = [
   ("X  O", "mark the aimed line's blank plots dry or wet"),
   ("Backspace  u", "clear the mark, or undo"),
   ("h", "get a hint, and again to mark what it found"),
+  ("l", "open the logbook, to see your stars or go back to a field"),
   ("w  n  q", "water the marked plots, start a new field, or quit"),
 ]
 
 pub fn show() {
-  ui.column(height: :fill, gap: 1, padding: (1, 1), () => {
+  ui.label("")
+  ui.column(height: :fill, gap: 1, padding: (1, 0), () => {
     ui.text(story)
     ui.column(() => {
       symbol(

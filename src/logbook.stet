@@ -41,6 +41,9 @@ pub fn Logbook.last_open(self) -> Frozen<Round>? {
   @rounds.last_where(round => not round.is_closed())
 }
 
+// Returns the round in this row of the list, which has the last changed first.
+pub fn Logbook.listed(self, row: Size) -> Frozen<Round>? { @rounds.get(@rounds.size - 1 - row) }
+
 // Keeps this as its field's round, unless that's closed.
 pub fn Logbook.keep(edit self, take round: Round) {
   if @round_on(round.field) is some(kept) and kept.is_closed() { return }

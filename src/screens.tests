@@ -59,6 +59,11 @@ pub fn side_panel(screen: Str) -> Text {
   beside.join(" ").words().list().join(" ")
 }
 
+// Returns the lines that aren't blank, with one space between words.
+pub fn rows(screen: Str) -> List<Text> {
+  screen.lines().filter(line => not line.is_blank()).map(line => line.words().list().join(" "))
+}
+
 // A plot's row and column, counting from 0.
 pub data Place { row: Int, column: Int }
 

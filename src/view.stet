@@ -8,6 +8,7 @@ import ./explain
 import ./game { Game, Outcome }
 import ./grid { Direction, Line }
 import ./help
+import ./logbook_page
 import ./words
 
 const least_columns = 80
@@ -48,6 +49,11 @@ fn whole_screen(state: App) {
   title(state)
   if state.is_help_open {
     help.show()
+  } else if state.logbook_row is some(row) {
+    ui.column(height: :fill, padding: (1, 0), () => {
+      logbook_page.show(state.book, row)
+      if state.question is some(question) { ask(state, question) }
+    })
   } else {
     ui.row(height: :fill, gap: 1, padding: (0, 1), () => {
       ui.canvas(width: :fixed(board.width), (edit frame) => board.draw(edit frame, state))
@@ -83,6 +89,7 @@ fn ask(state: App, question: Question) {
   text = match question {
     :water => words.water_question(state.game)
     :new_field => words.new_field_question(state.would_lose_passes())
+    :chosen_round => "Give up this field for the chosen one?"
     :quit => "Quit, and leave this field unwatered?"
   }
 

@@ -98,8 +98,8 @@ test "all that's on the screen stands out from its background, in any palette" {
   palette = each(colors.ColorSupport.all)
   var state = small_practice()
 
-  // This tour has every mark, verdict and outcome, the drone, a hint, the help and each question.
-  tour = "\r,{right},x,{right},x,{right},o,{down},|,\r,h,?,?,q,n,n,n,w,y".split(',')
+  // This tour has every mark, verdict and outcome, the drone, a hint, each page and each question.
+  tour = "\r,{right},x,{right},x,{right},o,{down},|,\r,h,?,?,q,n,n,n,l,l,w,y".split(',')
   var lost = List<Text>()
   for key in tour {
     for run in screens.runs_shown(frame_after(edit state, key), palette) {
@@ -244,13 +244,14 @@ fn keystrokes() -> List<Event> {
 
 table answers_to(opener: Str) -> List<Key> {
   "w" or "q" => [:char('y')]
+  "l"        => [:up, :down, :enter]
   "n"        => [:char('1'), :char('2'), :char('3'), :char('4'), :enter]
   else       => []
 }
 
-test "every key but an answer goes back from the help or a question, and does nothing else" {
+test "every key but an answer goes back from the help, the logbook or a question, and does nothing else" {
   set_time_limit(120s)
-  opener = each("?", "w", "q", "n")
+  opener = each("?", "w", "q", "n", "l")
   var playing = small_practice()
   _ = type_keys(edit playing, "\r{right}x")
   for event in keystrokes() {
@@ -374,11 +375,11 @@ test "two fields with the same totals look the same until they're watered" (seed
   }
 
   keys =
-    [up, down, down, left, right, right] + "\t \r \r \r h h h x o X O u ? w q n".split(' ').list()
+    [up, down, down, left, right, right] + "\t \r \r \r h h h x o X O u ? w q n l".split(' ').list()
   for _ in 0..60 {
     key = keys[rng.below(keys.size)]
     if key == "q" and not a.would_lose_passes() { continue }
-    if key == "\r" and a.question == :new_field { continue }
+    if key == "\r" and (a.question == :new_field or a.logbook_row is not none) { continue }
     if key == "\r" and paddy.count_dry(a.aimed_line()) != twin.count_dry(a.aimed_line()) {
       continue
     }
