@@ -27,11 +27,30 @@ pub fn Round.stars(self) -> Stars {
   1 + Int(@passes() <= @par) + Int(@hints == 0)
 }
 
+// Returns whether its level allows this round. Checking more would mean dealing its field.
+pub fn Round.is_possible(self) -> Bool {
+  level = @field.level
+  level.can_have_par(@par) and match @state {
+    :open(made) => made.are_possible(level.side, level.allowance)
+    :won(passes) | :lost(passes) => passes <= level.allowance
+  }
+}
+
 // The rounds are in the order that they last changed. Watering is a round's last change, so the
 // closed ones are in the order of watering. They're Frozen since each key copies the logbook.
 pub type Logbook { pub readonly rounds: List<Frozen<Round>> = [] }
 
 pub fn Logbook.new() -> Logbook { Logbook {} }
+
+// Returns none if two of the rounds are on one field.
+pub fn Logbook.of(take rounds: List<Frozen<Round>>) -> Logbook? {
+  var fields = Set<FieldId>()
+  for round in rounds {
+    if not fields.add(round.field) { return none }
+  }
+
+  Logbook { rounds }
+}
 
 pub fn Logbook.round_on(self, field: FieldId) -> Frozen<Round>? {
   @rounds.first_where(round => round.field == field)

@@ -20,6 +20,10 @@ pub table Level | side: Side | ditches: Size | least_dry: Size | most_dry: Size 
 const least_spare_passes = 3
 const most_spare_passes = 5
 
+pub fn Level.can_have_par(self, par: Size) -> Bool {
+  least_spare_passes <= @allowance - par <= most_spare_passes
+}
+
 pub const max_field_number = 999_999
 
 pub type FieldNumber = Int where 1 <= it <= max_field_number

@@ -1,0 +1,90 @@
+import ./app { App }
+import ./helpers { at }
+import ./moves { Flight, Marking, Moves }
+import ./puzzle { FieldId }
+import ./screens { fly, mark_dry, type_keys }
+
+// Returns a logbook with a won round, a lost one and an open one.
+fn played() -> Logbook {
+  var book = Logbook.new()
+  for (number, keys) in [
+    (2, mark_dry("C3 D3 C4 E4 D5") + "wy"),
+    (3, "\rwy"),
+    (1, fly("2 C") + "Oh"),
+  ] {
+    var state = App.new(puzzle.deal(:nursery, number), book)
+    _ = type_keys(edit state, keys)
+    book = state.book
+  }
+
+  book
+}
+
+test "a logbook reads back" {
+  book = each(Logbook.new(), played())
+  expect decode(encode(book)) == book
+}
+
+test "a save that's cut short, added to or changed in any bit is damaged" {
+  saved = encode(played())
+  expect decode("hello") is none and decode(saved + [0]) is none
+  for at_byte, byte in saved {
+    expect decode(saved[..at_byte]) is none
+    for bit in 0..8 {
+      var changed = copy saved
+      changed[at_byte] = byte ^ (1 << bit)
+      expect decode(changed) is none
+    }
+  }
+}
+
+fn with_checksum(contents: [u8]) -> List<u8> {
+  concat([crc.crc32(0, contents).be_bytes(), contents])
+}
+
+fn is_accepted(rounds: [Round]) -> Bool {
+  contents = Contents { rounds: rounds.map(round => Frozen.of(round)) }
+  decode(with_checksum(bytes.encode(contents))) is not none
+}
+
+test "a round that couldn't be played is damage, even under the right checksum" {
+  fair = Round { field: FieldId { level: :nursery, number: 1 }, par: 8, hints: 0, state: :won(12) }
+  flight = Flight { origin: at("A1"), direction: :row }
+  expect is_accepted([fair]) and not is_accepted([fair, fair])
+  expect not is_accepted([Round { ..fair, par: each(6, 10) }])
+
+  impossible: List<logbook.State> = [
+    :won(13),
+    :lost(13),
+    :open(Moves { flights: [flight, flight] }),
+    :open(Moves { markings: [Marking { plots: [at("F1")], soil: :dry }] }),
+  ]
+  for state in impossible { expect not is_accepted([Round { ..fair, state }]) }
+}
+
+test "no edit that's accepted gives a false total or overdraws the battery" {
+  set_time_limit(120s)
+  contents = copy encode(played())[checksum_size..]
+  var resumed = 0
+  for at_byte, byte in contents {
+    for bit in 0..8 {
+      var changed = copy contents
+      changed[at_byte] = byte ^ (1 << bit)
+      book = decode(with_checksum(changed)) else continue
+      open = book.last_open() else continue
+      dealt = puzzle.deal(open.field.level, open.field.number)
+      var honest = App.new(dealt)
+      round = App.new(dealt, book).game
+      for pass in round.survey.passes {
+        (honest.cursor, honest.direction) = (pass.line.plots[0], pass.line.direction)
+        _ = type_keys(edit honest, "\r")
+      }
+
+      expect round.survey == honest.game.survey
+        and round.charges_left() == honest.game.charges_left()
+      resumed += 1
+    }
+  }
+
+  expect resumed > 50
+}
