@@ -21,6 +21,8 @@ pub data App {
   book: Logbook = Logbook.new(),
   // Whether this field's round was closed already, so that the player has seen its answer.
   is_practice: Bool = false,
+  // Whether the latest try to save the logbook failed.
+  is_unsaved: Bool = false,
   cursor: Plot = 0,
   direction: Direction = :row,
   message: Text = "",
@@ -101,7 +103,7 @@ pub fn App.stars(self) -> Stars {
 
 // Returns whether to warn the player before leaving this round.
 pub fn App.would_lose_passes(self) -> Bool {
-  @is_practice and not @game.is_watered and not @game.survey.passes.is_empty()
+  @is_unsaved or (@is_practice and not @game.is_watered and not @game.survey.passes.is_empty())
 }
 
 pub fn App.side(self) -> Side { @game.survey.side }

@@ -3,6 +3,7 @@ import extra/term_ui as ui
 import extra/tui { Event, Key }
 import ./app { App, Question }
 import ./puzzle { FieldId, Level }
+import ./save { Saves }
 
 // Returns the key that an event counts as, or none if it's not for the game.
 pub table key_in(event: Event) -> Key? {
@@ -20,10 +21,15 @@ spec fn asks_for_new_field(state: App, key: Key) -> Bool {
   not state.is_help_open and state.question == :new_field and key is :enter | :char('1'..='4')
 }
 
-// Presses a key, and keeps whatever it has changed.
+// Presses a key, and saves whatever it has changed before the screen can show that.
 pub fn handle(edit state: App, key: Key) {
+  before = state.round()
   press(edit state, key)
-  _ = state.keep_round()
+
+  // Practice isn't kept, but a change to it is another chance to save the other rounds.
+  if state.keep_round() or (state.is_unsaved and state.round() != before) {
+    state.is_unsaved = Saves.store(state.book) is not :stored
+  }
 }
 
 pub fn press(edit state: App, key: Key) {
@@ -155,7 +161,8 @@ fn go_to_chosen(edit state: App) {
 }
 
 fn go_to(edit state: App, wanted: FieldId) {
-  state = App.new(puzzle.deal(wanted.level, wanted.number), state.book)
+  next = App.new(puzzle.deal(wanted.level, wanted.number), state.book)
+  state = App { ..next, is_unsaved: state.is_unsaved }
 }
 
 fn chosen_level(key: Key, current: Level) -> Level? {

@@ -4,19 +4,23 @@
 import cli
 import io
 import screen_io { ScreenIo }
+import settings
 import terminal
 import extra/term_ui as ui
 import ./app { App }
-import ./puzzle { FieldNumber, Level }
+import ./logbook { Logbook }
+import ./puzzle { FieldId, FieldNumber, Level }
+import ./save { Saves }
 import ./view
 
 // Find the dry plots in a rice field, with a drone that only counts them.
 data Options {
-  level: Level = :nursery,  // the size of the field
-  field: FieldNumber?,      // play field number N, and not a random one
+  level: Level?,        // the size of the field, if not nursery
+  field: FieldNumber?,  // play or resume field number N, and not a random one
+  save: cli.File?,      // keep rounds here, and not in ~/.local/share/paddy/save
 }
 
-Options is cli.Cli { level as "--level" }
+Options is cli.Cli { level as "--level", save as "--save PATH" }
 
 // How long the program has to finish after a signal such as SIGTERM.
 const time_to_stop = 5s
@@ -34,10 +38,31 @@ fn run_on_screen(edit app: App) -> ui.Ending {
   ending
 }
 
-fn main() -> u8 {
+fn first_field(options: Options, book: Logbook) -> FieldId {
+  level = options.level else :nursery
+  if options.field is some(number) { return FieldId { level, number } }
+  if options.level is none and book.last_open() is some(round) { return round.field }
+  book.unplayed_from(FieldId { level, number: puzzle.random_number() })
+}
+
+fn save_path(options: Options) -> Path? {
+  options.save?.path() else settings.path("HOME/.local/share/paddy/save")
+}
+
+pub fn main() -> u8 {
   options = cli.read<Options>("paddy") catch e { return cli.report(e) }
-  var app = App.new(puzzle.deal(options.level, options.field else puzzle.random_number()))
-  ending = run_on_screen(edit app) catch e {
+  path = save_path(options)
+    else return io.report(1, "paddy: HOME isn't set, so say where to save with --save")
+  (file, book) = save.open(path) catch trouble {
+    return io.report(1, match trouble {
+      :unreadable(e) => "paddy: the save can't be read: {e}"
+      :damaged => "paddy: the save is damaged: {path}"
+    })
+  }
+
+  first = first_field(options, book)
+  var app = App.new(puzzle.deal(first.level, first.number), book)
+  ending = with Saves = file { run_on_screen(edit app) } catch e {
     return io.report(1, "paddy: can't use the terminal: {e}")
   }
 

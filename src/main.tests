@@ -1,9 +1,11 @@
 // These tests run the real main on a fake terminal. Time is simulated, so waiting takes no time.
 import sockets { FakeSignals }
-import system { FakeEnv, FakeLog, FakeStdin, FakeStdout }
+import system { FakeDisk, FakeEnv, FakeLog, FakeStdin, FakeStdout }
 import unix { FakeTerminal }
+import ./save_format
 
-with Env = FakeEnv.new(),
+with Env = FakeEnv { vars: Map.of_pairs([("HOME", "/home/ada")]) },
+  Fs, Disk, FileInfo, FileControl = FakeDisk.new(),
   Log = FakeLog.new(),
   Signals = FakeSignals.new(),
   Stdin = FakeStdin { input: [], stays_open: true },
@@ -25,9 +27,10 @@ test "Ctrl-C isn't a success" {
   expect main() == 130
 }
 
-test "Ctrl-C works in the help and at a question" {
+test "Ctrl-C works in the help, in the logbook and at a question" {
   run_as_written()
-  Stdin.after(1s, each("?", "w", "n") + "\x03")
+  Fs.free_bytes = 0  // So that q asks.
+  Stdin.after(1s, each("?", "l", "w", "n", "\rq") + "\x03")
   expect main() == 130
 }
 
@@ -67,4 +70,27 @@ test "after a pass, q quits without asking" {
   run_as_written()
   Stdin.after(1s, "\rq")
   expect main() == 0
+}
+
+test "a save that can't be read stops the game" {
+  Fs.files["folder/mine"] = save_format.encode(Logbook.new())
+  Fs.denied = ["folder/mine"]
+  path = each("folder", "folder/mine")
+  Env.arguments = ["--save", path]
+  expect main() == 1
+    and Log.lines.any(line => line.contains("can't be read") and line.contains(path))
+}
+
+test "it says so if there's nowhere to save" {
+  Env.vars.clear()
+  expect main() == 1 and Log.lines.any(line => line.contains("--save"))
+}
+
+test "while saving fails, q quits only if it's confirmed" {
+  run_as_written()
+  Fs.free_bytes = 0
+  Stdin.after(1s, "\rqn")
+  Stdin.after(2s, "?")
+  Stdin.after(3s, " qy")
+  expect main() == 0 and Stdout.out.contains("Backspace")
 }

@@ -1,3 +1,4 @@
+import crc
 import ./grid { Plot }
 import ./helpers
 
@@ -14,6 +15,13 @@ test "a player can buy the passes that determine a field" (level: Level, number:
 test "a field's number decides it" {
   expect deal(:terrace, 7) == deal(:terrace, 7)
   expect deal(:terrace, 7).truth != deal(:terrace, 8).truth
+}
+
+// A save names its fields by number, so changing these would spoil every open round.
+test "each number deals the field that it always has" {
+  fields = Level.all.flat_map(level => [1, 60, 999_999].map(number => deal(level, number)))
+  described = fields.map(dealt => "{dealt.truth.ditches} {dealt.truth.dry} {dealt.par()}")
+  expect crc.crc32(0, described.join(" ")) == 777_896_981
 }
 
 test "terrace 12 is the field that README.md shows" {

@@ -6,6 +6,8 @@ import extra/term_ui as ui
 import extra/tui { Frame, Run }
 import ./app { App }
 import ./grid { Direction }
+import ./logbook { Logbook }
+import ./save { Saves }
 import ./view
 
 pub const up = "\x1b[A"
@@ -13,11 +15,20 @@ pub const down = "\x1b[B"
 pub const right = "\x1b[C"
 pub const left = "\x1b[D"
 
+// Stands in for the save, in tests that are about something else.
+pub data NoFile {}
+
+pub NoFile is Saves {
+  fn store(self, _book: Logbook) -> Saves.store { :stored }
+}
+
 // Types these keys, and returns what's then on the screen. A Session needs no terminal.
 pub fn frame_after(edit state: App, keys: Str) -> Frame {
   var session = ui.Session.new((80, 24))
   session.send_keys(keys)
-  session.render((edit provider) => with ui.View = edit provider { view.show(edit state) })
+  session.render((edit provider) => with ui.View = edit provider, Saves = NoFile {} {
+    view.show(edit state)
+  })
 }
 
 pub fn type_keys(edit state: App, keys: Str) -> Text { frame_after(edit state, keys).text() }

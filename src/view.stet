@@ -18,6 +18,11 @@ const time_over_plot = 60ms
 
 const muted = Style { dim: true }
 
+const not_saved = Run {
+  text: " Not saved ",
+  style: Style { color: :red, bold: true, reverse: true },
+}
+
 // This runs again after every key or timer, so the state may change only inside a handler.
 pub fn show(edit state: App) {
   claim if (old state).is_consistent() { state.is_consistent() }
@@ -25,6 +30,7 @@ pub fn show(edit state: App) {
   ui.with_size((columns, rows) => {
     // Play waits while the field can't be seen, so that no charge is spent blindly.
     if columns < least_columns or rows < least_rows {
+      if state.is_unsaved { ui.styled_text([not_saved]) }
       ui.text(
         "Please make the window at least {least_columns} by {least_rows}, or press q to quit."
       )
@@ -68,7 +74,8 @@ fn title(state: App) {
   ui.styled_text([
     Run { text: " Passes Over the Paddy", style: Style { color: :green, bold: true } },
     Run { text: "   {state.level.name} field {state.number}, par {state.par}", style: muted },
-    Run { text: if state.is_practice { ", practice" } else { "" } },
+    Run { text: if state.is_practice { ", practice " } else { " " } },
+    if state.is_unsaved { not_saved } else { Run { text: "" } },
   ])
 }
 
@@ -88,8 +95,10 @@ fn side_panel(state: App) {
 fn ask(state: App, question: Question) {
   text = match question {
     :water => words.water_question(state.game)
-    :new_field => words.new_field_question(state.would_lose_passes())
+    :new_field => words.new_field_question(state.would_lose_passes(), state.is_unsaved)
+    :chosen_round if state.is_unsaved => "{words.saving_failed} Go to the chosen field anyway?"
     :chosen_round => "Give up this field for the chosen one?"
+    :quit if state.is_unsaved => "{words.saving_failed} Quit, and lose what isn't saved?"
     :quit => "Quit, and leave this field unwatered?"
   }
 

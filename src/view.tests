@@ -5,7 +5,10 @@ import ./field { Field }
 import ./helpers { field_of }
 import ./hint { Hint }
 import ./puzzle
+import ./save { Saves }
 import ./screens { down, frame_after, left, right, type_keys, up }
+
+with Saves = screens.NoFile {}
 
 fn small_app() -> App {
   App { game: Game.new(field_of("D#.. .#.. .##. ...D"), 6), level: :nursery, number: 1, par: 4 }
@@ -277,6 +280,12 @@ test "a small window is asked to grow, and play waits" {
   session.send_keys("\r")
   frame = session.render((edit provider) => with ui.View = edit provider { show(edit state) })
   expect frame.text().contains("Please make the window") and state == small_app()
+}
+
+test "a small window still says that a round isn't saved" {
+  var state = App { ..small_app(), is_unsaved: true }, session = ui.Session.new((30, 5))
+  frame = session.render((edit provider) => with ui.View = edit provider { show(edit state) })
+  expect frame.text().contains("Not saved") and frame.text().contains("Please make the window")
 }
 
 test "the drone crosses its line from left to right, and leaves" {

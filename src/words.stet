@@ -12,6 +12,8 @@ pub const welcome_back = "Here's your round, as you left it.\n\nPress ? for the 
 pub const practice =
   "You've seen this field's answer, so this is practice. It earns no stars, and isn't kept."
 
+pub const saving_failed = "Saving has failed."
+
 pub const ditch_is_dry = "This plot's ditch is blocked, so it's certainly dry."
 
 pub fn capitalized(text: Str) -> Text { text[..1].upper_ascii() + text[1..] }
@@ -36,8 +38,10 @@ pub fn water_question(round: Game) -> Text {
   "{question} {unmet.with_noun("total doesn't", "totals don't")} agree with your marks."
 }
 
-pub fn new_field_question(would_lose_passes: Bool) -> Text {
-  var text = if would_lose_passes {
+pub fn new_field_question(would_lose_passes: Bool, is_unsaved: Bool) -> Text {
+  var text = if is_unsaved {
+    "{saving_failed} Go to a new field anyway?\n"
+  } else if would_lose_passes {
     "Give up this field for a new one?\n"
   } else {
     "Which field next?\n"

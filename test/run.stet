@@ -47,6 +47,7 @@ fn main() {
     output: :terminal,
     rows: 24,
     columns: 80,
+    settings: [exec.EnvVar { name: "HOME", value: "." }],  // So that the real save is left alone.
     input_permit: exec.any_input(),
   }
 
