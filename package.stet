@@ -3,7 +3,9 @@ stet 55 sha384:26ddffcae810c9e652173bd82c143449b901fbec22662ef3d37be99e9c436ea6b
 // All that this program may access. If its code needs more, stet check says what to add.
 limits src/main.stet
   may run nothing
-  may edit $--save, $HOME/.local/share/paddy
+
+  // It edits only the save and a lock beside it, but a name beside $--save can't be listed.
+  may edit anything
   only src/save may use files
 
   // Game keeps its field private. These lines stop the hints and the screen from finding it out

@@ -10,7 +10,7 @@ import extra/term_ui as ui
 import ./app { App }
 import ./logbook { Logbook }
 import ./puzzle { FieldId, FieldNumber, Level }
-import ./save { Saves }
+import ./save { SaveFile, Saves, Tenant }
 import ./view
 
 // Find the dry plots in a rice field, with a drone that only counts them.
@@ -53,16 +53,17 @@ pub fn main() -> u8 {
   options = cli.read<Options>("paddy") catch e { return cli.report(e) }
   path = save_path(options)
     else return io.report(1, "paddy: HOME isn't set, so say where to save with --save")
-  (file, book) = save.open(path) catch trouble {
+  (tenancy, book) = save.open(path) catch trouble {
     return io.report(1, match trouble {
       :unreadable(e) => "paddy: the save can't be read: {e}"
+      :in_use => "paddy: the save is in use by another game: {path}"
       :damaged => "paddy: the save is damaged: {path}"
     })
   }
 
   first = first_field(options, book)
   var app = App.new(puzzle.deal(first.level, first.number), book)
-  ending = with Saves = file { run_on_screen(edit app) } catch e {
+  ending = with Tenant = tenancy, Saves = SaveFile { path } { run_on_screen(edit app) } catch e {
     return io.report(1, "paddy: can't use the terminal: {e}")
   }
 

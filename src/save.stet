@@ -1,5 +1,7 @@
 // Keeps the logbook in a file between runs.
+import file_details
 import io
+import xxh
 import ./logbook { Logbook }
 import ./save_format
 
@@ -8,40 +10,83 @@ pub port Saves {
   store(book: Logbook) keeps within forever -> stored | failed
 }
 
-pub type Trouble = unreadable(io.Error) | damaged
+pub type Trouble = unreadable(io.Error) | damaged | in_use
 
-pub type SaveFile { path: Path }
+pub data SaveFile { path: Path }
 
-// Returns the save and its logbook, without changing it. It fails with a Trouble.
-pub fn open(path: Path) -> (SaveFile, Logbook) {
-  found = read(path) catch e { fail Trouble.unreadable(e) }
-  book = if found is some(saved) {
-    save_format.decode(saved) else fail Trouble.damaged
-  } else {
-    Logbook.new()
+// This game's hold on the save.
+pub type Tenancy {
+  lock: io.Lock?,
+  // Hashes of what it found there, and of all that it has tried to write.
+  versions: Set<u64> = Set(),
+}
+
+pub shared port Tenant = Tenancy { has_lock, hold, knows, learn }
+
+fn Tenancy.has_lock(self) -> Bool { @lock is not none }
+
+fn Tenancy.hold(edit self, take lock: io.Lock) { @lock = lock }
+
+fn Tenancy.knows(self, version: u64) -> Bool { @versions.has(version) }
+
+fn Tenancy.learn(edit self, version: u64) { @versions.add(version) }
+
+// Locks the save and returns its logbook, without changing it. It fails with a Trouble.
+pub fn open(path: Path) -> (Tenancy, Logbook) {
+  // This comes first, so that no lock is left beside a folder or a device.
+  _ = exists(path) catch e { fail Trouble.unreadable(e) }
+
+  // Where no lock can be made, play goes on as it does when saving fails.
+  var tenancy = Tenancy { lock: none }
+  _ = tenancy.hold(lock_beside(path)) catch e {
+    if e.reason is :busy { fail Trouble.in_use }
   }
 
-  // If this fails then so will saving, and the screen will say so.
-  _ = make_room(path) catch _ {}
-  (SaveFile { path }, book)
+  found = read(path) catch e { fail Trouble.unreadable(e) }
+  saved = found else return (tenancy, Logbook.new())
+  book = save_format.decode(saved) else fail Trouble.damaged
+  tenancy.learn(xxh.xxh64(saved))
+  (tenancy, book)
 }
 
-// Returns none if the save is missing.
+// Each save puts a new file in the old one's place, so the lock is on another. Links are followed,
+// so that a save has one lock by any name.
+fn lock_beside(path: Path) -> io.Lock {
+  target = file_details.resolve_link(path)
+  if target.parent() is some(folder) { io.make_folders(folder) }
+  io.lock("{target}.lock", 0s)
+}
+
+// It fails if something else has the name, since reading a pipe or a device might never end.
+fn exists(path: Path) -> Bool {
+  stat = io.stat(path) else return false
+  match stat.kind {
+    :file => true
+    :folder => fail io.error(path, :is_folder)
+    else => fail io.error(path, :not_file)
+  }
+}
+
 fn read(path: Path) -> List<u8>? {
-  stat = try io.stat(path)
-
-  // Reading a pipe or a device might never end.
-  if stat.kind is not :file | :folder { fail io.error(path, :not_file) }
-  io.read(path)
-}
-
-fn make_room(path: Path) {
-  if path.parent() is some(folder) { io.make_folders(folder) }
+  if exists(path) { io.read(path) } else { none }
 }
 
 pub SaveFile is Saves {
   fn store(self, book: Logbook) -> Saves.store {
-    io.save(@path, save_format.encode(book)) catch _ { return :failed }
+    replace_save(@path, save_format.encode(book)) catch _ { return :failed }
     :stored
   }
+}
+
+fn replace_save(path: Path, saved: [u8]) {
+  if not Tenant.has_lock() { Tenant.hold(lock_beside(path)) }
+
+  // Another game may have saved while there was no lock, or after someone removed it.
+  if read(path) is some(found) and not Tenant.knows(xxh.xxh64(found)) {
+    fail io.error(path, :changed)
+  }
+
+  // Even a save that fails may have replaced the file.
+  Tenant.learn(xxh.xxh64(saved))
+  io.save(path, saved)
 }

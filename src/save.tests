@@ -1,7 +1,9 @@
 // These tests start the real game again and again, on a simulated machine.
+import file_details
+import tasks
 import extra/tui
 import server/scenarios {
-  HostProcess, read_file_bytes, run_command, set_disk_fault, start_command, write_file,
+  HostProcess, main_host, read_file_bytes, run_command, set_disk_fault, start_command, write_file,
 }
 import ./main as paddy
 import ./screens { down, fly, mark_dry, rows }
@@ -200,4 +202,87 @@ test "every page says that a round isn't saved, even after leaving that round" w
     expect rows(press(second, "l"))[7] == "▸ nursery 3 lost 1 7 0 ☆☆☆ 0"
     quit(second, " q")
   })
+}
+
+test "a second game is refused until the first is killed, by any name for the save" with scenarios {
+  on_a_machine(() => {
+    main_host()
+      .run_function(() => file_details.make_symlink("mine", "link") catch _ { panic("no link") })
+    first = start("--save {each("mine", "link")} --field 1")
+    _ = press(first, each("", "\r"))
+    saved = read_file_bytes("mine")
+    for name in ["mine", "./mine", "link"] {
+      ended = run_command("--save {name}")
+      expect ended.exit_code == 1
+        and ended.stderr.contains("in use")
+        and ended.stderr.contains(name)
+    }
+
+    expect read_file_bytes("mine") == saved
+    quit(start("--save other"))
+    kill(first)
+    quit(start("--save mine"))
+  })
+}
+
+test "of several games that start at once, just one runs" with scenarios {
+  on_a_machine(() => {
+    games = simulate(only: [], () => tasks.map_index(3, _ => start_command("", has_terminal: true)))
+    scenarios.wait(5s)
+    expect games.count(running => running.exit_code() == 1) == 2
+    for running in games {
+      if running.exit_code() is none { quit(running) }
+    }
+  })
+}
+
+test "a game that couldn't make its lock plays on, and takes it when it can" with scenarios {
+  on_a_machine(() => {
+    main_host().edit_disk(disk => disk.denied = ["mine.lock"])
+    first = start("--save mine --field 1")
+    expect press(first, "\r").contains("Not saved")
+    main_host().edit_disk(disk => disk.denied = [])
+    expect not press(first, "h").contains("Not saved")
+    expect run_command("--save mine").stderr.contains("in use")
+    quit(first)
+  })
+}
+
+test "a game whose lock was removed doesn't write over what another has saved" with scenarios {
+  on_a_machine(() => {
+    first = start("--save mine --field 1")
+    _ = press(first, "\r")
+    scenarios.remove_file("mine.lock")
+    quit(start("--save mine --field 2"), "wyq")
+    saved = read_file_bytes("mine")
+    expect press(first, "h").contains("Not saved") and read_file_bytes("mine") == saved
+    quit(first, "qy")
+  })
+}
+
+test "whenever the game or the power stops, what the screen showed comes back" with scenarios {
+  on_a_machine(() => {
+    first = start("--field 1")
+    set_disk_fault(
+      each(:slow(10ms), :error_after(each(0..6))),
+      optional: true,
+      checks_next_run: false,
+    )
+    first.type_text("\r")
+    scenarios.wait(15ms)
+    first.type_text("{down}\r")
+    scenarios.wait(5ms * each(0..8))
+    shown = screen(first)
+    if each(true, false) { kill(first) } else { scenarios.power_loss() }
+
+    set_disk_fault(:ok)
+    second = start("--field 1")
+    expect charges_on(screen(second)) >= 10
+    expect shown.contains("Not saved") or charges_on(screen(second)) <= charges_on(shown)
+    quit(second)
+  })
+}
+
+fn charges_on(shown: Str) -> Int {
+  screens.side_panel(shown).words().get(1)?.to_int() else panic("no battery in {shown}")
 }
