@@ -3,20 +3,9 @@
 // number.
 import exec
 import net
-import settings
 import tasks
 import extra/tui
-
-// Plays the program's output on `screen`, which is a terminal emulator, until that shows one of
-// these texts. Returns the one that it showed.
-fn wait_for(terminal: net.Conn, edit screen: tui.Pane, texts: [Str]) -> Text {
-  loop {
-    shown = screen.frame(0).text()
-    if texts.first_where(text => shown.contains(text)) is some(text) { return text }
-    output = tasks.limit_waits(10s, () => terminal.next()) catch _ { none }
-    _ = screen.push(output else panic("it didn't show any of {texts}, but {shown}"))
-  }
-}
+import ./driver { wait_for }
 
 // Opens the help and closes it, so that nothing from before can be mistaken for the next answer.
 fn wait_for_quiet(terminal: net.Conn, edit screen: tui.Pane) {
@@ -41,17 +30,7 @@ fn follow_hints(terminal: net.Conn, edit screen: tui.Pane) {
 }
 
 fn main() {
-  program = settings.program("PROGRAM") else panic("PROGRAM isn't set")
-  options = exec.Start {
-    input: :terminal,
-    output: :terminal,
-    rows: 24,
-    columns: 80,
-    settings: [exec.EnvVar { name: "HOME", value: "." }],  // So that the real save is left alone.
-    input_permit: exec.any_input(),
-  }
-
-  :started(child) = exec.start(program, options) else panic("it didn't start")
+  child = driver.start()
   terminal = Exec.stream(child, :input) else panic("it has no terminal")
   var screen = tui.Pane.new(80, 24, 0)
   _ = wait_for(terminal, edit screen, ["nursery field"])
