@@ -48,10 +48,58 @@ pub spec fn App.looks_like(self, other: App) -> Bool {
   @game.looks_like(other.game) and App { ..self, game: other.game } == other
 }
 
+// Returns whether this has all that the player has done, or if the field is watered, the result.
+pub spec fn App.is_described_by(self, round: Round) -> Bool {
+  passes = @game.survey.passes.size
+  round.field == @field_id() and round.hints == @hints_taken and match round.state {
+    :open(made) => @game.was_left_after(made)
+    :won(flown) => @game.is_won() and flown == passes
+    :lost(flown) => @game.is_watered and not @game.is_won() and flown == passes
+  }
+}
+
+// Returns whether the logbook has this round as it is now, unless it's practice or is untouched.
+pub spec fn App.is_kept(self) -> Bool {
+  match @book.round_on(@field_id()) {
+    some(kept) => if @is_practice { kept.is_closed() } else { @is_described_by(kept.value) }
+    none => not @is_practice and @hints_taken == 0 and @game.was_left_after(Moves {})
+  }
+}
+
+// Returns whether this round and the kept ones suit their levels, as those in a save have to.
+pub spec fn App.can_be_saved(self) -> Bool {
+  @game.survey.side == @level.side
+    and @game.allowance == @level.allowance
+    and @level.can_have_par(@par)
+    and @book.is_possible()
+}
+
 // Starts a field, resumes it if its round is open, or practices it if that's closed.
 pub fn App.new(dealt: Puzzle, take book: Logbook = Logbook.new()) -> App {
   claim result.is_consistent()
-  claim result.game == dealt.start() and result.par == dealt.par()
+  claim result.hint is none
+  claim result.field_id() == dealt.id() and result.par == dealt.par() and result.book == old book
+  claim result.game.continues(dealt.start()) and not result.game.is_watered
+  claim result.is_kept() and (result.can_be_saved() or not (old book).is_possible())
+
+  // Unless its round is open, it starts afresh.
+  spec found = (old book).round_on(dealt.id())
+  claim result.is_practice == (found is some(it) and it.is_closed())
+  claim if found is none or result.is_practice {
+    result.game == dealt.start() and result.hints_taken == 0
+  }
+
+  // A round that was left open comes back exactly.
+  claim every left: App {
+    if left.is_kept()
+        and left.book.round_on(left.field_id()) == found
+        and left.field_id() == dealt.id()
+        and left.game.continues(dealt.start())
+        and not left.is_practice
+        and not left.game.is_watered {
+      result.game == left.game and result.hints_taken == left.hints_taken
+    }
+  }
 
   kept = book.round_on(dealt.id())
   fresh = App {
@@ -73,6 +121,9 @@ pub fn App.field_id(self) -> FieldId { FieldId { level: @level, number: @number 
 
 // Returns this round as the logbook would keep it.
 pub fn App.round(self) -> Round {
+  claim @is_described_by(result) and result.par == @par
+  claim if @can_be_saved() { result.is_possible() }
+
   passes = @game.survey.passes.size
   state: State = if not @game.is_watered {
     :open(@game.moves())
@@ -83,6 +134,12 @@ pub fn App.round(self) -> Round {
   }
 
   Round { field: @field_id(), par: @par, hints: @hints_taken, state }
+}
+
+// So the save tells nothing of an open round's field.
+pub proof fn round_hides_the_field(a: App, b: App) {
+  require a.looks_like(b)
+  claim a.round() == b.round()
 }
 
 // Brings the logbook up to date with this round, and returns whether that changed it.

@@ -2,7 +2,7 @@
 import extra/term_ui as ui
 import extra/tui { Event, Key }
 import ./app { App, Question }
-import ./puzzle { FieldId, Level }
+import ./puzzle { FieldId, FieldNumber, Level }
 import ./save { Saves }
 
 // Returns the key that an event counts as, or none if it's not for the game.
@@ -21,8 +21,39 @@ spec fn asks_for_new_field(state: App, key: Key) -> Bool {
   not state.is_help_open and state.question == :new_field and key is :enter | :char('1'..='4')
 }
 
+spec fn asks_for_listed_field(state: App, key: Key) -> Bool {
+  is_chosen = state.logbook_row is some(row) and row < state.book.rounds.size
+  is_chosen and not state.is_help_open and match state.question {
+    none => key == :enter and not state.would_lose_passes()
+    some(question) => question == :chosen_round and key == :char('y')
+  }
+}
+
+spec fn asks_for_field(state: App, key: Key) -> Bool {
+  asks_for_new_field(state, key) or asks_for_listed_field(state, key)
+}
+
 // Presses a key, and saves whatever it has changed before the screen can show that.
 pub fn handle(edit state: App, key: Key) {
+  spec was = old state
+
+  // The logbook always has the round as it is, and stays one that a save can hold.
+  claim if was.is_kept() { state.is_kept() }
+  claim if was.can_be_saved() { state.can_be_saved() }
+  claim if was.is_consistent() { state.is_consistent() }
+
+  // Unless the screen is to say "Not saved", the logbook is the one that was last saved.
+  claim state.is_unsaved
+    or (not was.is_unsaved and state.book == was.book and Saves.store never called)
+    or (last Saves.store(book) returned :stored and book == state.book)
+
+  // No key changes a closed round, or the round of any field but the one that's being played.
+  claim every field: FieldId {
+    if field != state.field_id() or (was.book.round_on(field) is some(kept) and kept.is_closed()) {
+      state.book.round_on(field) == was.book.round_on(field)
+    }
+  }
+
   before = state.round()
   press(edit state, key)
 
@@ -34,19 +65,41 @@ pub fn handle(edit state: App, key: Key) {
 
 pub fn press(edit state: App, key: Key) {
   spec was = old state
-  spec is_playing = not was.is_help_open and was.question is none
-  spec is_dealing = asks_for_new_field(was, key)
+  spec is_playing = not was.is_help_open and was.question is none and was.logbook_row is none
+  spec is_dealing = asks_for_field(was, key)
 
   // The cursor stays in the field, and a hint is never left showing once it's out of date.
   claim if was.is_consistent() { state.is_consistent() }
 
-  // Unless a new field is asked for, no key changes the field or gives back a charge.
+  // Unless another field is asked for, no key changes the field or gives back a charge or a hint.
   claim is_dealing or state.game.continues(was.game)
   claim is_dealing or not was.game.is_watered or state.game == was.game
+  claim is_dealing
+    or state.hints_taken == was.hints_taken
+    or (state.hints_taken == was.hints_taken + 1 and not was.game.is_watered)
+  claim is_dealing
+    or (state.field_id() == was.field_id()
+      and state.par == was.par
+      and state.is_practice == was.is_practice)
+  claim state.book == was.book and state.is_unsaved == was.is_unsaved
 
-  // A new field starts unwatered, with its level's whole battery.
+  // A field starts unwatered, with its level's whole battery or else as its round was left.
   claim if is_dealing {
-    not state.game.is_watered and state.game.charges_left() == state.level.allowance
+    not state.game.is_watered and state.is_kept() and state.game.allowance == state.level.allowance
+  }
+
+  claim if is_dealing and (state.is_practice or was.book.round_on(state.field_id()) is none) {
+    state.game.charges_left() == state.level.allowance
+  }
+
+  claim if was.can_be_saved() { state.can_be_saved() }
+
+  // A new field is one that isn't in the logbook, as long as its level has one.
+  claim every number: FieldNumber {
+    if asks_for_new_field(was, key)
+        and was.book.round_on(FieldId { level: state.level, number }) is none {
+      was.book.round_on(state.field_id()) is none
+    }
   }
 
   // Only Enter spends a charge, and what it buys is the aimed line.
@@ -78,10 +131,10 @@ pub fn press(edit state: App, key: Key) {
 // Presses the same key in two games. Nothing calls this: it's here for its claim.
 pub fn hides_the_field(edit a: App, edit b: App, key: Key) -> ProofOnly<Bool> {
   // Games that look alike still do, hints and messages included, unless the key watered them or
-  // bought a total that differs. A new field is random, so the keys that ask for one are left out.
+  // bought a total that differs. The keys that go to another field are left out.
   claim result
 
-  spec looked_alike = a.looks_like(b) and not asks_for_new_field(a, key)
+  spec looked_alike = a.looks_like(b) and not asks_for_field(a, key)
   press(edit a, key)
   press(edit b, key)
 
@@ -161,6 +214,15 @@ fn go_to_chosen(edit state: App) {
 }
 
 fn go_to(edit state: App, wanted: FieldId) {
+  spec was = old state
+  claim state.field_id() == wanted and state.book == was.book and state.is_unsaved == was.is_unsaved
+  claim state.is_consistent() and state.is_kept() and state.hint is none
+  claim not state.game.is_watered and state.game.allowance == state.level.allowance
+  claim if was.can_be_saved() { state.can_be_saved() }
+  claim if state.is_practice or was.book.round_on(wanted) is none {
+    state.game.charges_left() == state.level.allowance
+  }
+
   next = App.new(puzzle.deal(wanted.level, wanted.number), state.book)
   state = App { ..next, is_unsaved: state.is_unsaved }
 }
@@ -174,6 +236,26 @@ fn chosen_level(key: Key, current: Level) -> Level? {
 }
 
 fn play(edit state: App, key: Key) {
+  spec was = old state
+  claim state.book == was.book
+    and state.is_unsaved == was.is_unsaved
+    and state.field_id() == was.field_id()
+    and state.par == was.par
+    and state.is_practice == was.is_practice
+  claim state.game.continues(was.game) and state.game.is_watered == was.game.is_watered
+  claim was.hints_taken <= state.hints_taken <= was.hints_taken + 1
+  claim if was.is_consistent() {
+    App { ..state, hint: if state.game == was.game { state.hint } else { none } }.is_consistent()
+  }
+
+  claim state.game.survey.passes == was.game.survey.passes
+    or (key == :enter
+      and state.game.survey.passes.map(pass => pass.line)
+        == was.game.survey.passes.map(pass => pass.line) + [was.aimed_line()])
+  claim if key == :enter and was.game.refusal(was.aimed_line()) is none {
+    state.game.charges_left() == was.game.charges_left() - 1
+  }
+
   match key {
     :up => state.move(-1, 0)
     :down => state.move(1, 0)

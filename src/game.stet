@@ -29,6 +29,7 @@ pub type Game {
 
   // The changes that can be undone account for every mark.
   claim every plot: Plot { @marks.soil[plot] == soil_after(@markings, @survey, plot) }
+  claim moves.are_inside(@markings, @survey.side)
 
   // The field never changes after play begins, and nor does the allowance.
   claim every method { @truth == old @truth and @allowance == old @allowance }
@@ -48,13 +49,49 @@ pub fn Game.new(truth: Field, allowance: Size) -> Game {
 
 // Plays a round again from its moves, and measures each total afresh. It fails with a Refusal.
 pub fn Game.resume(truth: Field, allowance: Size, made: Moves) -> Game {
+  require moves.are_inside(made.markings, truth.side)
+  claim if succeeds {
+    result.truth == truth and result.allowance == allowance and result.was_left_after(made)
+  }
+
+  claim if made.are_possible(truth.side, allowance) { succeeds }
+
+  // Any unwatered round comes back exactly, with its totals, its battery and all that undo can do.
+  claim every left: Game {
+    if left.truth == truth and left.allowance == allowance and left.was_left_after(made) {
+      succeeds and result == left
+    }
+  }
+
   var round = Game.new(truth, allowance)
-  for flight in made.flights { _ = round.fly(flight.origin, flight.direction) }
+  for done, flight in made.flights {
+    invariant round.truth == truth and round.allowance == allowance and not round.is_watered
+    invariant round.survey.passes.size == done and every index, pass in round.survey.passes {
+      pass.line
+          == Line.through(truth.side, made.flights[index].origin, made.flights[index].direction)
+        and grid.is_inside(truth.side, made.flights[index].origin)
+    }
+
+    _ = round.fly(flight.origin, flight.direction)
+  }
 
   Game { ..round, marks: marks_after(made.markings, round.survey), markings: made.markings }
 }
 
+pub spec fn Game.was_left_after(self, made: Moves) -> Bool {
+  not @is_watered
+    and made.markings == @markings
+    and made.flights.size == @survey.passes.size
+    and every index, flight in made.flights {
+      @survey.passes[index].line == Line.through(@survey.side, flight.origin, flight.direction)
+        and grid.is_inside(@survey.side, flight.origin)
+    }
+}
+
 pub fn Game.moves(self) -> Moves {
+  claim @is_watered or @was_left_after(result)
+  claim result.are_possible(@survey.side, @allowance)
+
   flights = @survey.passes.map(pass => Flight {
     origin: pass.line.plots[0],
     direction: pass.line.direction,
@@ -71,8 +108,16 @@ spec fn soil_after(markings: [Marking], known: Survey, plot: Plot) -> Soil {
 }
 
 fn marks_after(markings: [Marking], known: Survey) -> Chart {
+  claim every plot: Plot { result.soil[plot] == soil_after(markings, known, plot) }
+
   var marks = Chart.start(known)
-  for marking in markings { marks.fill(marking.plots, marking.soil) }
+  for done, marking in markings {
+    invariant every plot: Plot {
+      known.ditches.has(plot) or marks.soil[plot] == soil_after(markings[..done], known, plot)
+    }
+
+    marks.fill(marking.plots, marking.soil)
+  }
 
   marks.filled(known.ditches, :dry)
 }
@@ -148,6 +193,7 @@ pub fn Game.fly(edit self, origin: Plot, direction: Direction) -> Size {
 
 // Marks these plots, as one change to undo. A blocked ditch's plot stays marked dry.
 pub fn Game.mark(edit self, plots: [Plot], soil: Soil) {
+  require plots.all(plot => grid.is_inside(@survey.side, plot))
   claim @survey == old @survey and @is_watered == old @is_watered
   claim every plot: Plot {
     is_changed = plots.has(plot) and not @survey.ditches.has(plot) and not @is_watered

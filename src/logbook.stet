@@ -1,6 +1,6 @@
 // The rounds that have been kept, and what they add up to.
 import ./moves { Moves }
-import ./puzzle { FieldId, Level }
+import ./puzzle { FieldId, FieldNumber, Level }
 
 // A closed round can't be resumed, so only its result is kept.
 pub type State = open(Moves) | won(passes: Size) | lost(passes: Size)
@@ -23,6 +23,13 @@ pub fn Round.passes(self) -> Size {
 }
 
 pub fn Round.stars(self) -> Stars {
+  claim result == match @state {
+    :won(passes) if passes <= @par and @hints == 0 => 3
+    :won(passes) if passes <= @par or @hints == 0 => 2
+    :won(_) => 1
+    :lost(_) | :open(_) => 0
+  }
+
   if not @is_won() { return 0 }
   1 + Int(@passes() <= @par) + Int(@hints == 0)
 }
@@ -39,13 +46,44 @@ pub fn Round.is_possible(self) -> Bool {
 // The rounds are in the order that they last changed. Watering is a round's last change, so the
 // closed ones are in the order of watering. They're Frozen since each key copies the logbook.
 pub type Logbook { pub readonly rounds: List<Frozen<Round>> = [] }
+  // A field has at most one round.
+  claim has_no_field_twice(@rounds)
+
+  // A closed round is never changed or removed, and the order of watering stays as it was.
+  claim every method {
+    closed_among(old @rounds).is_prefix_of(closed_among(@rounds))
+  }
+
+pub spec fn has_no_field_twice(rounds: [Frozen<Round>]) -> Bool {
+  every index, round in rounds {
+    every earlier in 0..index { rounds[earlier].field != round.field }
+  }
+}
+
+spec fn closed_among(rounds: [Frozen<Round>]) -> [Frozen<Round>] {
+  rounds.filter(round => round.state is not :open(_))
+}
+
+pub spec fn Logbook.is_possible(self) -> Bool {
+  every round in @rounds { round.is_possible() }
+}
 
 pub fn Logbook.new() -> Logbook { Logbook {} }
 
 // Returns none if two of the rounds are on one field.
 pub fn Logbook.of(take rounds: List<Frozen<Round>>) -> Logbook? {
+  claim match result {
+    some(book) => book.rounds == old rounds
+    none => not has_no_field_twice(old rounds)
+  }
+
   var fields = Set<FieldId>()
-  for round in rounds {
+  for done, round in rounds {
+    invariant has_no_field_twice(rounds[..done])
+    invariant every field: FieldId {
+      fields.has(field) == any earlier in 0..done { rounds[earlier].field == field }
+    }
+
     if not fields.add(round.field) { return none }
   }
 
@@ -53,6 +91,9 @@ pub fn Logbook.of(take rounds: List<Frozen<Round>>) -> Logbook? {
 }
 
 pub fn Logbook.round_on(self, field: FieldId) -> Frozen<Round>? {
+  claim every round in @rounds { (round.field == field) == (result == round) }
+  claim if result is some(round) { @rounds.has(round) }
+
   @rounds.first_where(round => round.field == field)
 }
 
@@ -65,14 +106,46 @@ pub fn Logbook.listed(self, row: Size) -> Frozen<Round>? { @rounds.get(@rounds.s
 
 // Keeps this as its field's round, unless that's closed.
 pub fn Logbook.keep(edit self, take round: Round) {
+  spec was = old self
+  spec is_final = was.round_on((old round).field) is some(kept) and kept.is_closed()
+  claim if is_final {
+    self == was
+  } else {
+    @rounds == was.rounds.filter(other => other.field != (old round).field) + [Frozen.of(old round)]
+  }
+
+  // It never alters another field's round.
+  claim every field: FieldId {
+    @round_on(field)
+      == if field == (old round).field and not is_final {
+        Frozen.of(old round)
+      } else {
+        was.round_on(field)
+      }
+  }
+
   if @round_on(round.field) is some(kept) and kept.is_closed() { return }
+  proof open_rounds_can_go(@rounds, round.field)
   @rounds.retain(other => other.field != round.field)
   @rounds.push(Frozen.of(round))
+}
+
+// Removing a field's open round leaves the closed ones as they were.
+proof fn open_rounds_can_go(rounds: [Frozen<Round>], field: FieldId) {
+  require every round in rounds { round.field != field or round.state is :open(_) }
+  claim closed_among(rounds.filter(other => other.field != field)) == closed_among(rounds)
+
+  if not rounds.is_empty() { open_rounds_can_go(rounds[..rounds.size - 1], field) }
 }
 
 // Returns the first field of its level, from this one on and round again, that isn't in the
 // logbook. If they all are, it returns this one.
 pub fn Logbook.unplayed_from(self, first: FieldId) -> FieldId {
+  claim result.level == first.level
+  claim every number: FieldNumber {
+    if @round_on(FieldId { ..first, number }) is none { @round_on(result) is none }
+  }
+
   played = Set.of(@rounds.map(round => round.field))
   for number in first.number..=puzzle.max_field_number {
     if not played.has(FieldId { ..first, number }) { return FieldId { ..first, number } }
@@ -94,9 +167,44 @@ pub data Tally {
   best_run: Size = 0,
 }
 
+// Returns how many wins there have been on this level since its last loss.
+spec fn run_after(rounds: [Frozen<Round>], level: Level) -> Int {
+  last = rounds.last() else return 0
+  before = run_after(rounds[..rounds.size - 1], level)
+  if last.field.level != level { return before }
+  match last.state {
+    :open(_) => before
+    :won(_) => before + 1
+    :lost(_) => 0
+  }
+}
+
+spec fn Tally.is_true_of(self, rounds: [Frozen<Round>], level: Level) -> Bool {
+  @won == rounds.count(round => round.field.level == level and round.state is :won(_))
+    and @closed - @won
+      == rounds.count(round => round.field.level == level and round.state is :lost(_))
+    and @stars == rounds.sum(round => if round.field.level == level { round.stars() } else { 0 })
+    and @run == run_after(rounds, level)
+    and @best_run == best_run_in(rounds, level)
+}
+
+spec fn best_run_in(rounds: [Frozen<Round>], level: Level) -> Int {
+  claim result >= run_after(rounds, level)
+
+  if rounds.is_empty() {
+    0
+  } else {
+    max(best_run_in(rounds[..rounds.size - 1], level), run_after(rounds, level))
+  }
+}
+
 pub fn Logbook.tally(self, level: Level) -> Tally {
+  claim result.is_true_of(@rounds, level)
+
   var tally = Tally {}
-  for round in @rounds {
+  for done, round in @rounds {
+    invariant tally.is_true_of(@rounds[..done], level)
+
     if round.field.level != level or not round.is_closed() { continue }
     tally.closed += 1
     tally.won += Int(round.is_won())

@@ -17,7 +17,11 @@ pub fn Moves.are_possible(self, side: Side, allowance: Size) -> Bool {
   @flights.size <= allowance
     and @flights.all(flight => grid.is_inside(side, flight.origin))
     and not has_repeat(@flights)
-    and @markings.all(marking => marking.plots.all(plot => grid.is_inside(side, plot)))
+    and are_inside(@markings, side)
+}
+
+pub fn are_inside(markings: [Marking], side: Side) -> Bool {
+  markings.all(marking => marking.plots.all(plot => grid.is_inside(side, plot)))
 }
 
 fn has_repeat(flights: [Flight]) -> Bool {

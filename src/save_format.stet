@@ -17,10 +17,18 @@ pub fn encode(book: Logbook) -> List<u8> {
 
 // Returns none if the save is damaged. It deals no fields, as thousands of them would take minutes.
 pub fn decode(saved: [u8]) -> Logbook? {
+  claim if result is some(book) { book.is_possible() }
+
   checksum = try saved.be32(0)
   contents = saved[checksum_size..]
   if crc.crc32(0, contents) != checksum { return none }
   Contents { rounds } = try bytes.try_decode<Contents>(contents)
   if not rounds.all(round => round.is_possible()) { return none }
   Logbook.of(rounds)
+}
+
+// The game never takes a save of its own for a damaged one, or reads back anything else.
+pub proof fn reads_back(book: Logbook) {
+  require book.is_possible()
+  claim decode(encode(book)) == book
 }

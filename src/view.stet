@@ -26,6 +26,7 @@ const not_saved = Run {
 // This runs again after every key or timer, so the state may change only inside a handler.
 pub fn show(edit state: App) {
   claim if (old state).is_consistent() { state.is_consistent() }
+  claim if (old state).is_kept() { state.is_kept() }
 
   ui.with_size((columns, rows) => {
     // Play waits while the field can't be seen, so that no charge is spent blindly.
