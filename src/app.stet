@@ -60,6 +60,7 @@ pub spec fn App.is_described_by(self, round: Round) -> Bool {
 
 // Returns whether the logbook has this round as it is now, unless it's practice or is untouched.
 pub spec fn App.is_kept(self) -> Bool {
+  opaque
   match @book.round_on(@field_id()) {
     some(kept) => if @is_practice { kept.is_closed() } else { @is_described_by(kept.value) }
     none => not @is_practice and @hints_taken == 0 and @game.was_left_after(Moves {})
@@ -68,6 +69,7 @@ pub spec fn App.is_kept(self) -> Bool {
 
 // Returns whether this round and the kept ones suit their levels, as those in a save have to.
 pub spec fn App.can_be_saved(self) -> Bool {
+  opaque
   @game.survey.side == @level.side
     and @game.allowance == @level.allowance
     and @level.can_have_par(@par)

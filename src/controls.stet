@@ -138,6 +138,9 @@ pub fn hides_the_field(edit a: App, edit b: App, key: Key) -> ProofOnly<Bool> {
   press(edit a, key)
   press(edit b, key)
 
+  // The claims on `play` are about one game, so comparing two needs its code.
+  proof unfold play
+
   // Backing out of a new field changes neither game. Saying so spares the prover a long search.
   prove if looked_alike and (old a).question == :new_field { a.game == (old a).game }
   prove if looked_alike and (old b).question == :new_field { b.game == (old b).game }
@@ -197,6 +200,13 @@ fn answer(edit state: App, question: Question, key: Key) {
 
 // The choice stops at the ends of the list.
 fn browse(edit state: App, row: Size, key: Key) {
+  spec was = old state
+  claim if key != :enter
+      or was.would_lose_passes()
+      or was.book.listed(was.logbook_row else row) is none {
+    state == App { ..was, logbook_row: state.logbook_row, question: state.question }
+  }
+
   match key {
     :up => if row > 0 { state.logbook_row = row - 1 }
     :down => if row + 1 < state.book.rounds.size { state.logbook_row = row + 1 }
@@ -208,6 +218,9 @@ fn browse(edit state: App, row: Size, key: Key) {
 }
 
 fn go_to_chosen(edit state: App) {
+  spec was = old state
+  claim state == was or (was.logbook_row is some(row) and row < was.book.rounds.size)
+
   if state.logbook_row is some(row) and state.book.listed(row) is some(round) {
     go_to(edit state, round.field)
   }
@@ -228,6 +241,8 @@ fn go_to(edit state: App, wanted: FieldId) {
 }
 
 fn chosen_level(key: Key, current: Level) -> Level? {
+  claim (result is not none) == (key is :enter | :char('1'..='4'))
+
   match key {
     :enter => current
     :char(char) => Level.all.get(Int(try char.to_digit(10)) - 1)
