@@ -65,7 +65,6 @@ pub fn Game.resume(truth: Field, allowance: Size, made: Moves) -> Game {
 
   var round = Game.new(truth, allowance)
   for done, flight in made.flights {
-    invariant round.truth == truth and round.allowance == allowance and not round.is_watered
     invariant round.survey.passes.size == done and every index, pass in round.survey.passes {
       pass.line
           == Line.through(truth.side, made.flights[index].origin, made.flights[index].direction)

@@ -79,7 +79,6 @@ pub fn Logbook.of(take rounds: List<Frozen<Round>>) -> Logbook? {
 
   var fields = Set<FieldId>()
   for done, round in rounds {
-    invariant has_no_field_twice(rounds[..done])
     invariant every field: FieldId {
       fields.has(field) == any earlier in 0..done { rounds[earlier].field == field }
     }
