@@ -55,5 +55,7 @@
 - If every field of a level is in the logbook, asking for a new one resumes or practices one of them.
 - After saving fails, it's tried again at each change to a round, even in practice, and on going to
   another round.
+- If another game has written the save meanwhile, as it could if the lock was removed, saving fails
+  and leaves that game's rounds alone.
 - An empty file is a damaged save, and not a missing one.
 - In a window smaller than 80 by 24, play waits, and q quits without asking.

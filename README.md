@@ -30,7 +30,8 @@ share a side.
 It needs a terminal of at least 80 by 24.
 
     stet build
-    tmp/main                              # a random 5 by 5 field
+    tmp/main                              # your latest open round, or a new 5 by 5 field
+    tmp/main --level valley               # a field that isn't in your logbook
     tmp/main --level terrace --field 12   # the field above
 
 The levels are nursery (5 by 5), terrace, valley and delta (8 by 8). Par is the number of passes
@@ -46,7 +47,21 @@ that following the hints would take.
 | Backspace, `u` | Clear the mark, or undo |
 | `h` | Explain the next step. Press it again to mark what it found |
 | `w` | Water the plots that are marked dry, and see the true field |
+| `l` | Open the logbook. Up and Down choose a round, and Enter goes to it |
 | `n`, `?`, `q` | New field, help, quit |
+
+## Your rounds
+A round is saved at every change, from its first pass, mark, hint or watering, so you can quit or
+start another field at any time. Come back to it by `--level` and `--field`, or from the logbook.
+
+Watering closes a round for good. A win earns a star, another for no more passes than par, and
+another for no hints. Playing a closed field again is practice, which earns nothing and isn't kept.
+The logbook has each level's wins, stars and runs of wins, and lists every round.
+
+The save is `~/.local/share/paddy/save`, or the file that you name with `--save PATH`. The game makes
+its folder, and an empty file beside it whose name ends in `.lock`. If the save can't be read, is
+damaged or is in use by another game, the game says which, exits with 1 and leaves it alone. If
+saving fails, play goes on, and the screen says "Not saved" until a later change saves everything.
 
 ## What's proved
 The proofs are about the game's state. They stop where that's turned into words and drawn, except
@@ -59,8 +74,9 @@ as noted. They cover the calls that return, so they don't rule out a panic.
 
 **Play**
 - A pass's total is the exact number of dry plots on its line, from edge to edge.
-- No key changes the field or gives back a charge, and once the field is watered none changes the
-  round, unless that key chooses a new field. A new field starts with a full battery.
+- No key changes the field or gives back a charge or a hint, and once the field is watered none
+  changes the round, unless that key chooses a field by `n` or from the logbook. A field that has no
+  open round starts with a full battery.
 - Only Enter spends a charge, and it buys the aimed line as long as that's new, there's charge and
   the field isn't watered. The battery is never overdrawn, and no line is paid for twice, from
   whichever plot it's aimed.
@@ -68,6 +84,19 @@ as noted. They cover the calls that return, so they don't rule out a panic.
   plot is always marked dry.
 - The field is watered only when you answer y. The plots that are watered are those marked dry, and
   you win exactly when they're the dry ones.
+
+**Kept rounds**
+- After every key, the logbook has the round as it is, unless that's practice or is untouched. Unless
+  "Not saved" is due, any change to the logbook has been stored, and the store reported success.
+- The bytes for a logbook that was built by play read back as the same logbook.
+- On the same field, an open round comes back exactly, with its passes, battery, marks, undo history
+  and count of hints. Whatever a save holds, a round that's resumed from it has exact totals and a
+  battery that isn't overdrawn.
+- No key changes a closed round, or the round of any field but the one that's being played. Closed
+  rounds stay in the order of watering, and a field that has one is always practice.
+- Stars follow the rule above, and each level's counts, stars and runs are those of the logbook's
+  rounds.
+- `n` chooses a field that isn't in the logbook, as long as the level has one.
 
 **Hints**
 - When a hint says that plots are dry or wet, that marks are wrong or that you're ready to water,
@@ -82,8 +111,9 @@ as noted. They cover the calls that return, so they don't rule out a panic.
 
 **Secrecy**
 - Take two games that differ only in their hidden fields. The same key leaves them with the same
-  marks, hint and message, unless it waters them, buys a total that differs or chooses a new field.
-  Until they're watered, their boards are drawn the same, in symbols and colors.
+  marks, hint and message, unless it waters them, buys a total that differs or chooses a field.
+  Until they're watered, their boards are drawn the same, in symbols and colors, and their rounds are
+  kept the same in the save.
 
 ## What's only tested
 - That following the hints from the start wins, in par, and that after any other start it leads to a
@@ -93,6 +123,13 @@ as noted. They cover the calls that return, so they don't rule out a panic.
   the screen, for every line of every size of field.
 - The keys for moving and marking, undo, the side panel and the reveal, which are compared with a
   plain model of play. The other wording and drawing have examples.
+- The file itself: that a kill or a power cut loses nothing that was shown, that a damaged or
+  unreadable save is refused and left alone, and that a second game is kept out. Most of these tests
+  run the whole game on a simulated machine.
+- Which round the game starts on, and that each number goes on dealing the same field.
+- The logbook's page and its keys, the stars in the reveal, the warnings, and that "Not saved" is drawn.
+- Speed. With 5,000 open rounds of 22 passes and 100 marks each, starting took 0.07 s, and a pass
+  0.01 s with its save.
 - That no symbol is lost in its background, even on a terminal with 16 colors.
 - That the rest of the screen, outside the board, doesn't give the field away.
 - That dealing ends. It draws fields until one suits the level, which took under 0.2 s for each of
@@ -104,8 +141,13 @@ as noted. They cover the calls that return, so they don't rule out a panic.
 - The compiler keeps the true field private. The limits in package.stet stop the modules that choose
   hints and draw the screen from directly calling what flies, waters or deals. They don't stop app
   and controls, which handle the keys and list them at the bottom of the screen.
-- Indexes and arithmetic that aren't proved safe are checked as the game runs, as is that a pass is
-  aimed from inside the field.
+- A save is checked as it's read, by a checksum and against each level's limits. It holds no totals,
+  which are measured again. Someone who edits a save and mends its checksum can still claim a win or
+  change a listed par, since checking those would mean dealing every field.
+- Only the save module may use files. The limits can't name the lock beside `--save PATH`, so they
+  don't say which files.
+- Indexes and arithmetic that aren't proved safe are checked as the game runs, as is that a pass or a
+  mark is inside the field.
 
 ## The code
 | In src/ | What's there |
@@ -114,4 +156,6 @@ as noted. They cover the calls that return, so they don't rule out a panic.
 | survey, chart, game | What's been measured, what's been marked, and one round |
 | logic, solver, surveyor | Deduction, and choosing passes without peeking |
 | puzzle, hint | Dealing fair fields, and choosing hints |
-| app, controls, view, board, help, words, explain, main | The interface |
+| moves, logbook | What's kept of a round, and what the rounds add up to |
+| save_format, save | The save's bytes, and its file |
+| app, controls, view, board, help, logbook_page, words, explain, main | The interface |
