@@ -127,7 +127,8 @@ as noted. They cover the calls that return, so they don't rule out a panic.
   unreadable save is refused and left alone, and that a second game is kept out. Most of these tests
   run the whole game on a simulated machine.
 - Which round the game starts on, and that each number goes on dealing the same field.
-- The logbook's page and its keys, the stars in the reveal, the warnings, and that "Not saved" is drawn.
+- The logbook's page and its keys, the stars in the reveal, the warnings, and that "Not saved" is
+  drawn.
 - Speed. With 5,000 open rounds of 22 passes and 100 marks each, starting took 0.07 s, and a pass
   0.01 s with its save.
 - That no symbol is lost in its background, even on a terminal with 16 colors.
