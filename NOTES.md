@@ -1,10 +1,9 @@
 # Notes
 
 ## Open questions about the spec
-- While saving fails, should q and n warn if all that's unsaved is a mark, a hint or a watering? Here
-  they warn whenever the screen says "Not saved", since those would be lost too.
-- Should the game start if its save can be read, but nothing can be written beside it? Here it does,
-  and says "Not saved" at the first change. Until it can write there, it can't keep a second game out.
+- Should a dropped round's passes and hints be forgotten too? The ticket throws away only its marks,
+  so here they still count if I play that field again. Otherwise I could drop a round to recharge the
+  battery, against rule 6, or win three stars with what its passes and hints had told me.
 
 ## Rules that must always hold
 1. Every pass tells me the exact number of dry plots along its whole line.
@@ -17,13 +16,17 @@
 8. Until I water, the game tells me nothing of the field but its level, number, par and ditches, and
    the totals that I've bought. Nor does the save.
 9. Unless the screen said "Not saved", I come back to exactly the round that I left. No way of
-   stopping gives back a charge, a hint or a watering.
+   stopping gives back a charge, a hint or a watering, and nor does dropping a round.
 10. Once a round is closed, its result never changes, and playing one field never alters another's
     round.
 11. The logbook's counts, stars and runs are exactly those of the rounds that it lists.
 12. No save, however edited, makes the game show a false total or overdraw the battery.
 13. A save that can't be read, is damaged or is in use by another game is left untouched.
 14. A level and a number always deal the same field. The save relies on that, as it holds no field.
+15. Dropping a round changes no other round, nor the order of the others, nor any level's counts,
+    stars or runs.
+16. Unless the screen said "Not saved", a dropped round stays off the list, however the game stops,
+    until my next pass, mark, hint or watering on its field.
 
 ## Other rules that a player would notice
 - The number of dry plots in the whole field is never told. Patches may merge.
@@ -51,8 +54,14 @@
 - Only a win is compared with par. Its second and third stars don't depend on each other.
 - A round is kept from its first pass, mark, hint or watering, even if that mark is then undone. Only
   those and undo change it, so resuming a round doesn't move it up the logbook.
+- d in the logbook asks before it drops an open round, and on a closed one says that it can't. After a
+  drop, the choice moves to the round that was below, or else to the one above.
+- Dropping the round that I'm playing also puts away any hint that was showing.
 - `--field` without `--level` means a nursery field.
-- If every field of a level is in the logbook, asking for a new one resumes or practices one of them.
+- A new field is never one that's listed or was dropped, unless every field of its level is. Then
+  asking for one resumes or practices one of them.
+- If the save can be read but nothing can be written beside it, the game starts, and says "Not saved"
+  at the first change. Until it can write there, it can't keep a second game out.
 - After saving fails, it's tried again at each change to a round, even in practice, and on going to
   another round.
 - If another game has written the save meanwhile, as it could if the lock was removed, saving fails
