@@ -1,3 +1,4 @@
+import codec
 import ./app { App }
 import ./helpers { at }
 import ./moves { Flight, Marking, Moves }
@@ -23,6 +24,15 @@ fn played() -> Logbook {
 test "a logbook reads back" {
   book = each(Logbook.new(), played())
   expect decode(encode(book)) == book
+}
+
+// The game wrote these bytes for `played()` before rounds could be dropped.
+const first_save = "3f8dc81181ed806384e505c74a3e6d767c82766b447c02c07310c1c7d800090084e505c74a3e"
+  + "6d767c82766b447c03c07310c10f9101070084e505c74a3e6d767c82766b447c01c07310c197"
+  + "1782771ae1f6a1025420683145020a121a22c03ef9a20207183043c0755908c0df27020801"
+
+test "a save from the first game that kept rounds still loads" {
+  expect decode(codec.from_hex(first_save) else panic("it isn't hex")) == played()
 }
 
 test "a save that's cut short, added to or changed in any bit is damaged" {
