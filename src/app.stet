@@ -53,6 +53,7 @@ pub spec fn App.is_described_by(self, round: Round) -> Bool {
   passes = @game.survey.passes.size
   round.field == @field_id() and round.hints == @hints_taken and match round.state {
     :open(made) => @game.was_left_after(made)
+    :dropped(flights) => @game.was_left_after(Moves { flights })
     :won(flown) => @game.is_won() and flown == passes
     :lost(flown) => @game.is_watered and not @game.is_won() and flown == passes
   }
@@ -76,7 +77,7 @@ pub spec fn App.can_be_saved(self) -> Bool {
     and @book.is_possible()
 }
 
-// Starts a field, resumes it if its round is open, or practices it if that's closed.
+// Starts a field, resumes it if its round is open or dropped, or practices it if that's closed.
 pub fn App.new(dealt: Puzzle, take book: Logbook = Logbook.new()) -> App {
   claim result.is_consistent()
   claim result.hint is none
@@ -84,7 +85,7 @@ pub fn App.new(dealt: Puzzle, take book: Logbook = Logbook.new()) -> App {
   claim result.game.continues(dealt.start()) and not result.game.is_watered
   claim result.is_kept() and (result.can_be_saved() or not (old book).is_possible())
 
-  // Unless its round is open, it starts afresh.
+  // Unless its round is open or dropped, it starts afresh.
   spec found = (old book).round_on(dealt.id())
   claim result.is_practice == (found is some(it) and it.is_closed())
   claim if found is none or result.is_practice {
@@ -114,12 +115,15 @@ pub fn App.new(dealt: Puzzle, take book: Logbook = Logbook.new()) -> App {
   }
 
   round = kept else return fresh
-  :open(made) = round.state else return App { ..fresh, is_practice: true, message: words.practice }
+  made = round.moves() else return App { ..fresh, is_practice: true, message: words.practice }
   game = dealt.resume(made) catch _ { panic("a kept round's moves are possible") }
-  App { ..fresh, game, hints_taken: round.hints, message: words.welcome_back }
+  App { ..fresh, game, hints_taken: round.hints, message: words.welcome_back(round.value) }
 }
 
 pub fn App.field_id(self) -> FieldId { FieldId { level: @level, number: @number } }
+
+// Returns the round that's chosen in the logbook, while that's open.
+pub fn App.chosen_round(self) -> Frozen<Round>? { @book.listed().get(try @logbook_row) }
 
 // Returns this round as the logbook would keep it.
 pub fn App.round(self) -> Round {
@@ -148,8 +152,9 @@ pub proof fn round_hides_the_field(a: App, b: App) {
 pub fn App.keep_round(edit self) -> Bool {
   round = @round()
   has_changed = match @book.round_on(round.field) {
+    some(kept) if kept.is_dropped() => round.has_more_than(kept.passes(), kept.hints)
     some(kept) => not kept.is_closed() and kept.value != round
-    none => round.hints > 0 or round.state != :open(Moves {})
+    none => round.has_more_than(0, 0)
   }
 
   if has_changed { @book.keep(round) }

@@ -63,3 +63,31 @@ test "practice warns only once it has a pass to lose" {
   expect screen_after("\rn", 3, book).contains("Give up this field")
   expect screen_after(each("xh", "\rwy") + "n", 3, book).contains("Which field next?")
 }
+
+// Returns a logbook whose round on nursery 2 was dropped after these keys.
+fn dropped_after(keys: Str) -> Logbook {
+  var book = after(keys, 2).book
+  book.drop_round(FieldId { level: :nursery, number: 2 })
+  book
+}
+
+test "a dropped round that had only marks starts like a new field" {
+  book = dropped_after("x")
+  expect nursery(2, book) == App { ..nursery(2), book }
+}
+
+test "a dropped round comes back with its passes and hints, and without its marks" {
+  book = dropped_after(fly("3 B") + mark_dry("A1 B1") + "h")
+  back = nursery(2, book)
+  expect back.game == after(fly("3 B"), 2).game and back.hints_taken == 1 and not back.is_practice
+  expect screens.side_panel(screen_after("", 2, book)).contains("passes and hints still count")
+}
+
+test "a dropped round is listed again from its next pass, mark, hint or watering" {
+  book = dropped_after(fly("1") + "xh")
+  expect after(each(fly("2"), "x", "xu", "h", "wy"), 2, book).book.listed().size == 1
+
+  // Row 1 has been flown, so Enter is refused.
+  expect after(each("\r", screens.down, "\t", "u", "\x7f", "?", "l", "wn", "n1"), 2, book).book
+    == book
+}

@@ -22,8 +22,7 @@ spec fn asks_for_new_field(state: App, key: Key) -> Bool {
 }
 
 spec fn asks_for_listed_field(state: App, key: Key) -> Bool {
-  is_chosen = state.logbook_row is some(row) and row < state.book.rounds.size
-  is_chosen and not state.is_help_open and match state.question {
+  state.chosen_round() is not none and not state.is_help_open and match state.question {
     none => key == :enter and not state.would_lose_passes()
     some(question) => question == :chosen_round and key == :char('y')
   }
@@ -201,16 +200,14 @@ fn answer(edit state: App, question: Question, key: Key) {
 // The choice stops at the ends of the list.
 fn browse(edit state: App, row: Size, key: Key) {
   spec was = old state
-  claim if key != :enter
-      or was.would_lose_passes()
-      or was.book.listed(was.logbook_row else row) is none {
+  claim if key != :enter or was.would_lose_passes() or was.chosen_round() is none {
     state == App { ..was, logbook_row: state.logbook_row, question: state.question }
   }
 
   match key {
     :up => if row > 0 { state.logbook_row = row - 1 }
-    :down => if row + 1 < state.book.rounds.size { state.logbook_row = row + 1 }
-    :enter if state.book.rounds.is_empty() => state.logbook_row = none
+    :down => if row + 1 < state.book.listed().size { state.logbook_row = row + 1 }
+    :enter if state.book.listed().is_empty() => state.logbook_row = none
     :enter if state.would_lose_passes() => state.question = :chosen_round
     :enter => go_to_chosen(edit state)
     else => state.logbook_row = none
@@ -219,11 +216,9 @@ fn browse(edit state: App, row: Size, key: Key) {
 
 fn go_to_chosen(edit state: App) {
   spec was = old state
-  claim state == was or (was.logbook_row is some(row) and row < was.book.rounds.size)
+  claim state == was or was.chosen_round() is not none
 
-  if state.logbook_row is some(row) and state.book.listed(row) is some(round) {
-    go_to(edit state, round.field)
-  }
+  if state.chosen_round() is some(round) { go_to(edit state, round.field) }
 }
 
 fn go_to(edit state: App, wanted: FieldId) {
@@ -309,8 +304,8 @@ pub fn legend(state: App) -> List<List<(Text, Text)>> {
   }
 
   if state.question is not none { return [[("y", "yes"), ("other keys", "go back")]] }
-  if state.logbook_row is some(row) {
-    chosen = state.book.listed(row) else return [[("Esc", "go back")]]
+  if state.logbook_row is not none {
+    chosen = state.chosen_round() else return [[("Esc", "go back")]]
     action = if chosen.is_closed() { "practice" } else { "resume" }
     return [[("Up Down", "choose"), ("Enter", action), ("other keys", "go back")]]
   }

@@ -1,9 +1,10 @@
 // The rounds that have been kept, and what they add up to.
-import ./moves { Moves }
+import ./moves { Flight, Moves }
 import ./puzzle { FieldId, FieldNumber, Level }
 
-// A closed round can't be resumed, so only its result is kept.
-pub type State = open(Moves) | won(passes: Size) | lost(passes: Size)
+// A closed round can't be resumed, so only its result is kept. A dropped round isn't listed and has
+// no marks, but its passes and hints are kept, or dropping it would recharge the battery.
+pub type State = open(Moves) | won(passes: Size) | lost(passes: Size) | dropped(List<Flight>)
 
 pub data Round { field: FieldId, par: Size, hints: Size, state: State }
 
@@ -11,15 +12,35 @@ pub const max_stars = 3
 
 pub type Stars = Int where 0 <= it <= max_stars
 
-pub fn Round.is_closed(self) -> Bool { @state is not :open(_) }
+pub fn Round.is_open(self) -> Bool { @state is :open(_) }
+
+pub fn Round.is_closed(self) -> Bool { @state is :won(_) | :lost(_) }
+
+pub fn Round.is_dropped(self) -> Bool { @state is :dropped(_) }
 
 pub fn Round.is_won(self) -> Bool { @state is :won(_) }
 
 pub fn Round.passes(self) -> Size {
   match @state {
     :open(made) => made.flights.size
+    :dropped(flights) => flights.size
     :won(passes) | :lost(passes) => passes
   }
+}
+
+// Returns the moves that play on its field goes on from, or none if it's closed.
+pub fn Round.moves(self) -> Moves? {
+  match @state {
+    :open(made) => made
+    :dropped(flights) => Moves { flights }
+    :won(_) | :lost(_) => none
+  }
+}
+
+// Returns whether it has a mark or a watering, or any pass or hint beyond these.
+pub fn Round.has_more_than(self, passes: Size, hints: Size) -> Bool {
+  :open(made) = @state else return true
+  not made.markings.is_empty() or made.flights.size > passes or @hints > hints
 }
 
 pub fn Round.stars(self) -> Stars {
@@ -27,7 +48,7 @@ pub fn Round.stars(self) -> Stars {
     :won(passes) if passes <= @par and @hints == 0 => 3
     :won(passes) if passes <= @par or @hints == 0 => 2
     :won(_) => 1
-    :lost(_) | :open(_) => 0
+    :lost(_) | :open(_) | :dropped(_) => 0
   }
 
   if not @is_won() { return 0 }
@@ -39,6 +60,7 @@ pub fn Round.is_possible(self) -> Bool {
   level = @field.level
   level.can_have_par(@par) and match @state {
     :open(made) => made.are_possible(level.side, level.allowance)
+    :dropped(flights) => Moves { flights }.are_possible(level.side, level.allowance)
     :won(passes) | :lost(passes) => passes <= level.allowance
   }
 }
@@ -61,7 +83,7 @@ pub spec fn has_no_field_twice(rounds: [Frozen<Round>]) -> Bool {
 }
 
 spec fn closed_among(rounds: [Frozen<Round>]) -> [Frozen<Round>] {
-  rounds.filter(round => round.state is not :open(_))
+  rounds.filter(round => round.state is :won(_) | :lost(_))
 }
 
 pub spec fn Logbook.is_possible(self) -> Bool {
@@ -96,12 +118,12 @@ pub fn Logbook.round_on(self, field: FieldId) -> Frozen<Round>? {
   @rounds.first_where(round => round.field == field)
 }
 
-pub fn Logbook.last_open(self) -> Frozen<Round>? {
-  @rounds.last_where(round => not round.is_closed())
-}
+pub fn Logbook.last_open(self) -> Frozen<Round>? { @rounds.last_where(round => round.is_open()) }
 
-// Returns the round in this row of the list, which has the last changed first.
-pub fn Logbook.listed(self, row: Size) -> Frozen<Round>? { @rounds.get(@rounds.size - 1 - row) }
+// Returns the rounds that the player sees, with the last changed first.
+pub fn Logbook.listed(self) -> List<Frozen<Round>> {
+  @rounds.filter(round => not round.is_dropped()).reversed()
+}
 
 // Keeps this as its field's round, unless that's closed.
 pub fn Logbook.keep(edit self, take round: Round) {
@@ -129,16 +151,26 @@ pub fn Logbook.keep(edit self, take round: Round) {
   @rounds.push(Frozen.of(round))
 }
 
-// Removing a field's open round leaves the closed ones as they were.
+// Takes this field's round off the list and throws its marks away, if it's open.
+pub fn Logbook.drop_round(edit self, field: FieldId) {
+  if @round_on(field) is some(kept) and kept.state is :open(made) {
+    @keep(Round { ..kept.value, state: :dropped(made.flights) })
+  }
+}
+
+// Removing a field's round that isn't closed leaves the closed ones as they were.
 proof fn open_rounds_can_go(rounds: [Frozen<Round>], field: FieldId) {
-  require every round in rounds { round.field != field or round.state is :open(_) }
+  require every round in rounds {
+    round.field != field or round.state is :open(_) | :dropped(_)
+  }
+
   claim closed_among(rounds.filter(other => other.field != field)) == closed_among(rounds)
 
   if not rounds.is_empty() { open_rounds_can_go(rounds[..rounds.size - 1], field) }
 }
 
-// Returns the first field of its level, from this one on and round again, that isn't in the
-// logbook. If they all are, it returns this one.
+// Returns the first field of its level, from this one on and round again, that has no round, not
+// even a dropped one. If they all have, it returns this one.
 pub fn Logbook.unplayed_from(self, first: FieldId) -> FieldId {
   claim result.level == first.level
   claim every number: FieldNumber {
@@ -172,7 +204,7 @@ spec fn run_after(rounds: [Frozen<Round>], level: Level) -> Int {
   before = run_after(rounds[..rounds.size - 1], level)
   if last.field.level != level { return before }
   match last.state {
-    :open(_) => before
+    :open(_) | :dropped(_) => before
     :won(_) => before + 1
     :lost(_) => 0
   }

@@ -49,6 +49,25 @@ test "a field that's in the logbook is passed over, even the last" {
   expect book.unplayed_from(FieldId { level: :delta, number: 5 }).number == 5
 }
 
+test "a dropped round leaves the list, and keeps only its passes and hints" {
+  flights = [Flight { origin: 0, direction: :row }]
+  played = State.open(Moves { flights, markings: [moves.Marking { plots: [1], soil: :dry }] })
+  var book =
+    book_of([round_of(1, played), round_of(2, :won(8)), Round { ..round_of(3, played), hints: 2 }])
+  book.drop_round(nursery(3))
+  expect book.listed().map(round => round.field.number) == [2, 1]
+  expect book.round_on(nursery(3))?.value == Round { ..round_of(3, :dropped(flights)), hints: 2 }
+  expect book.last_open()?.field == nursery(1) and book.unplayed_from(nursery(3)) == nursery(4)
+  expect book.tally(:nursery) == Tally { won: 1, closed: 1, stars: 3, run: 1, best_run: 1 }
+}
+
+test "only an open round can be dropped" {
+  book = book_of([round_of(1, :won(8)), round_of(2, :lost(8)), round_of(3, :dropped([]))])
+  var later = copy book
+  later.drop_round(nursery(each(1, 2, 3, 4)))
+  expect later == book
+}
+
 // The model writes a letter at each watering, and reads the tally off that text.
 test "the tally is that of the waterings, in their order" (changes: List<(u8, u8)>) {
   var book = Logbook.new(), watered = Set<Int>(), results = ""

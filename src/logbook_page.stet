@@ -18,7 +18,8 @@ pub fn show(book: Logbook, chosen_row: Size) {
   }
 
   ui.label("")
-  if book.rounds.is_empty() {
+  listed = book.listed()
+  if listed.is_empty() {
     return ui.text(
       "The logbook is empty. A round is kept from its first pass, mark, hint or watering."
     )
@@ -30,9 +31,9 @@ pub fn show(book: Logbook, chosen_row: Size) {
   )
   ui.canvas(height: :fill, (edit frame) => {
     // The chosen row stays in the middle, except near the ends of the list.
-    first = max(min(chosen_row - frame.rows / 2, book.rounds.size - frame.rows), 0)
+    first = max(min(chosen_row - frame.rows / 2, listed.size - frame.rows), 0)
     for y in 0..frame.rows {
-      round = book.listed(first + y) else break
+      round = listed.get(first + y) else break
       is_chosen = first + y == chosen_row
       frame.put(
         0,
@@ -50,6 +51,7 @@ fn cells(round: Round) -> List<Text> {
     :open(_) => "open"
     :won(_) => "won"
     :lost(_) => "lost"
+    :dropped(_) => panic("a dropped round isn't listed")
   }
 
   stars = if round.is_closed() { "{words.star_row(round.stars())} {round.stars()}" } else { "-" }

@@ -21,8 +21,14 @@ fn played() -> Logbook {
   book
 }
 
+fn played_and_dropped() -> Logbook {
+  var book = played()
+  book.drop_round(FieldId { level: :nursery, number: 1 })
+  book
+}
+
 test "a logbook reads back" {
-  book = each(Logbook.new(), played())
+  book = each(Logbook.new(), played(), played_and_dropped())
   expect decode(encode(book)) == book
 }
 
@@ -67,6 +73,8 @@ test "a round that couldn't be played is damage, even under the right checksum" 
     :won(13),
     :lost(13),
     :open(Moves { flights: [flight, flight] }),
+    :dropped([flight, flight]),
+    :dropped([Flight { ..flight, origin: at("F1") }]),
     :open(Moves { markings: [Marking { plots: [at("F1")], soil: :dry }] }),
   ]
   for state in impossible { expect not is_accepted([Round { ..fair, state }]) }

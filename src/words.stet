@@ -1,13 +1,20 @@
 // What the game says to the player.
 import ./game { Game, Outcome, Refusal }
 import ./grid { Line }
-import ./logbook { Stars }
+import ./logbook { Round, Stars }
 import ./puzzle { Level }
 
 pub const welcome = "Dryness spreads side to side from each blocked ditch ◆. Fly passes to count "
   + "the dry plots, mark them with x, and press w to water them.\n\nPress ? for the rules."
 
-pub const welcome_back = "Here's your round, as you left it.\n\nPress ? for the rules."
+pub fn welcome_back(kept: Round) -> Text {
+  if not kept.is_dropped() {
+    return "Here's your round, as you left it.\n\nPress ? for the rules."
+  }
+
+  if kept.passes() == 0 and kept.hints == 0 { return welcome }
+  "You dropped this round, but its passes and hints still count.\n\nPress ? for the rules."
+}
 
 pub const practice =
   "You've seen this field's answer, so this is practice. It earns no stars, and isn't kept."
