@@ -48,6 +48,7 @@ that following the hints would take.
 | `h` | Explain the next step. Press it again to mark what it found |
 | `w` | Water the plots that are marked dry, and see the true field |
 | `l` | Open the logbook. Up and Down choose a round, and Enter goes to it |
+| `d` | In the logbook, drop the chosen round if it's open |
 | `n`, `?`, `q` | New field, help, quit |
 
 ## Your rounds
@@ -56,7 +57,12 @@ start another field at any time. Come back to it by `--level` and `--field`, or 
 
 Watering closes a round for good. A win earns a star, another for no more passes than par, and
 another for no hints. Playing a closed field again is practice, which earns nothing and isn't kept.
-The logbook has each level's wins, stars and runs of wins, and lists every round.
+The logbook has each level's wins, stars and runs of wins, and lists the rounds.
+
+To be rid of an open round, choose it in the logbook and press `d`, then `y`. It leaves the list,
+loses its marks, and is neither a win nor a loss. You can still play that field by its number, and
+it's listed again from your next pass, mark, hint or watering there. Any passes that you flew and
+hints that you took still count, so dropping a round doesn't recharge the battery.
 
 The save is `~/.local/share/paddy/save`, or the file that you name with `--save PATH`. The game makes
 its folder, and an empty file beside it whose name ends in `.lock`. If the save can't be read, is

@@ -10,7 +10,7 @@ import ./puzzle { FieldId, FieldNumber, Level, Puzzle }
 import ./words
 
 // Something that has to be answered before play goes on.
-pub type Question = water | new_field | chosen_round | quit
+pub type Question = water | new_field | chosen_round | drop_round | quit
 
 pub data App {
   game: Game,
@@ -159,6 +159,18 @@ pub fn App.keep_round(edit self) -> Bool {
 
   if has_changed { @book.keep(round) }
   has_changed
+}
+
+// Drops the chosen round. The choice moves to the one that was below it, or else to the one above.
+pub fn App.drop_chosen(edit self) {
+  (some(row), some(chosen)) = (@logbook_row, @chosen_round()) else return
+  if not chosen.is_open() { return }
+  @book.drop_round(chosen.field)
+  if row > 0 and @chosen_round() is none { @logbook_row = row - 1 }
+  if chosen.field == @field_id() {
+    @game.clear_marks()
+    @hint = none
+  }
 }
 
 pub fn App.stars(self) -> Stars {

@@ -4,6 +4,7 @@ import extra/tui { Event, Key }
 import ./app { App, Question }
 import ./puzzle { FieldId, FieldNumber, Level }
 import ./save { Saves }
+import ./words
 
 // Returns the key that an event counts as, or none if it's not for the game.
 pub table key_in(event: Event) -> Key? {
@@ -54,10 +55,11 @@ pub fn handle(edit state: App, key: Key) {
   }
 
   before = state.round()
+  is_dropping = state.question == :drop_round and key == :char('y')
   press(edit state, key)
 
   // Practice isn't kept, but a change to it is another chance to save the other rounds.
-  if state.keep_round() or (state.is_unsaved and state.round() != before) {
+  if state.keep_round() or is_dropping or (state.is_unsaved and state.round() != before) {
     state.is_unsaved = Saves.store(state.book) is not :stored
   }
 }
@@ -193,6 +195,7 @@ fn answer(edit state: App, question: Question, key: Key) {
       go_to(edit state, state.book.unplayed_from(FieldId { level, number: puzzle.random_number() }))
     }
     :chosen_round => if key == :char('y') { go_to_chosen(edit state) }
+    :drop_round => if key == :char('y') { state.drop_chosen() }
     :quit => if key == :char('y') { ui.quit() }
   }
 }
@@ -201,7 +204,12 @@ fn answer(edit state: App, question: Question, key: Key) {
 fn browse(edit state: App, row: Size, key: Key) {
   spec was = old state
   claim if key != :enter or was.would_lose_passes() or was.chosen_round() is none {
-    state == App { ..was, logbook_row: state.logbook_row, question: state.question }
+    state == App {
+      ..was,
+      logbook_row: state.logbook_row,
+      question: state.question,
+      message: state.message,
+    }
   }
 
   match key {
@@ -210,6 +218,11 @@ fn browse(edit state: App, row: Size, key: Key) {
     :enter if state.book.listed().is_empty() => state.logbook_row = none
     :enter if state.would_lose_passes() => state.question = :chosen_round
     :enter => go_to_chosen(edit state)
+    :char('d') => match state.chosen_round() {
+      some(round) if round.is_open() => state.question = :drop_round
+      some(_) => state.message = words.cannot_drop
+      none => state.logbook_row = none
+    }
     else => state.logbook_row = none
   }
 }
@@ -306,8 +319,11 @@ pub fn legend(state: App) -> List<List<(Text, Text)>> {
   if state.question is not none { return [[("y", "yes"), ("other keys", "go back")]] }
   if state.logbook_row is not none {
     chosen = state.chosen_round() else return [[("Esc", "go back")]]
-    action = if chosen.is_closed() { "practice" } else { "resume" }
-    return [[("Up Down", "choose"), ("Enter", action), ("other keys", "go back")]]
+    if chosen.is_closed() {
+      return [[("Up Down", "choose"), ("Enter", "practice"), ("other keys", "go back")]]
+    }
+
+    return [[("Up Down", "choose"), ("Enter", "resume"), ("d", "drop"), ("other keys", "go back")]]
   }
 
   if state.game.is_watered {

@@ -212,6 +212,15 @@ pub fn Game.undo(edit self) {
   if not @is_watered and @markings.pop() is not none { @marks = marks_after(@markings, @survey) }
 }
 
+// Throws away the marks, and all that undo could bring back.
+pub fn Game.clear_marks(edit self) {
+  claim @survey == old @survey and @is_watered == old @is_watered
+
+  if @is_watered { return }
+  @markings.clear()
+  @marks = Chart.start(@survey)
+}
+
 // Commits to the marks. The farmer waters the plots that are marked dry.
 pub fn Game.water(edit self) {
   claim @is_watered and @marks == old @marks and @survey == old @survey

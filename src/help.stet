@@ -18,7 +18,7 @@ const keys = [
   ("X  O", "mark the aimed line's blank plots dry or wet"),
   ("Backspace  u", "clear the mark, or undo"),
   ("h", "get a hint, and again to mark what it found"),
-  ("l", "open the logbook, to see your stars or go back to a field"),
+  ("l", "open the logbook: see stars, resume a round, or drop one with d"),
   ("w  n  q", "water the marked plots, start a new field, or quit"),
 ]
 

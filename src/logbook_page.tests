@@ -1,6 +1,6 @@
 import ./app { App }
 import ./puzzle { FieldId, FieldNumber }
-import ./screens { down, fly, rows, type_keys, up }
+import ./screens { down, fly, mark_dry, rows, type_keys, up }
 
 fn nursery(number: FieldNumber, book: Logbook = Logbook.new()) -> App {
   App.new(puzzle.deal(:nursery, number), book)
@@ -82,4 +82,89 @@ test "a long list scrolls to its last round and back, and fits the screen" {
 
   numbers = List.filled_by(40, row => 999_999 - row)
   expect chosen.filter_map(it => it) == numbers + numbers.reversed() + [999_999]
+}
+
+// Returns the game on the last of these fields, after the same keys have been typed on each.
+fn played(numbers: [FieldNumber], keys: Str) -> App {
+  var state = nursery(1)
+  for number in numbers {
+    state = nursery(number, state.book)
+    _ = type_keys(edit state, keys)
+  }
+
+  state
+}
+
+// Returns the list's field numbers, with the pointer before the chosen one.
+fn numbers_on(screen: Str) -> Text {
+  rows(screen)[7..]
+    .filter(row => row.trim_prefix("▸ ").starts_with("nursery "))
+    .map(row => row.cut_text(" open").0.replace("nursery ", ""))
+    .join(", ")
+}
+
+test "d is in the help, and at the bottom while an open round is chosen" {
+  var state = practice()
+  expect type_keys(edit state, "?").contains("drop one with d")
+  expect not type_keys(edit state, " l").contains("d drop")
+  expect rows(type_keys(edit state, down)).last()
+    == "Up Down choose Enter resume d drop other keys go back"
+}
+
+test "d asks first, and any key but y goes back to the list" {
+  var state = practice()
+  _ = type_keys(edit state, "l{down}")
+  listing = copy state
+  expect rows(type_keys(edit state, "d"))[9..]
+    == ["Drop nursery field 1 from the logbook?", "y yes other keys go back"]
+  _ = type_keys(edit state, each("\r", "n", "d", "Y", "q", "\x1by", up))
+  expect state == listing
+}
+
+test "after a drop the choice moves down, or else up" {
+  var state = played([1, 3, 4], "o")
+  expect numbers_on(type_keys(edit state, "l")) == "▸ 4, 3, 1"
+  expect numbers_on(type_keys(edit state, "{down}dy")) == "4, ▸ 1"
+  expect numbers_on(type_keys(edit state, "dy")) == "▸ 4"
+  expect type_keys(edit state, "dy").contains("The logbook is empty.")
+}
+
+test "d on a closed round only says that it can't be dropped, until the next key" {
+  var state = played(
+    each([2], [2, 3, 4] + List.filled_by(20, index => 5 + index)),
+    each("wy", mark_dry("C3 D3 C4 E4 D5") + "wy"),
+  )
+  listing = type_keys(edit state, "l" + down.repeat(30))
+  book = state.book
+  refused = type_keys(edit state, "d")
+  expect refused.contains("Only open rounds can be dropped.") and not refused.contains("…")
+  expect refused.contains("▸ nursery   2 ") and state.book == book
+  expect type_keys(edit state, down) == listing
+}
+
+test "d goes back from an empty logbook, even one whose rounds were dropped" {
+  var state = played([1], each("", "xldy "))
+  playing = type_keys(edit state, "\t")
+  expect type_keys(edit state, "l" + each("d", "\r")) == playing
+}
+
+test "dropping the round that's being played clears its marks and hint, and gives nothing back" {
+  var state = played([2], fly("3 B") + each("", mark_dry("A1 B1")) + "h")
+  _ = type_keys(edit state, "ldy u")
+  expect state.game == played([2], fly("3 B")).game and state.hints_taken == 1
+  expect state.hint is none and state.book.listed().is_empty()
+  expect rows(type_keys(edit state, "hl"))[7] == "▸ nursery 2 open 2 9 2 -"
+}
+
+test "dropping another round leaves the one that's being played as it is" {
+  var state = played([1, 2], "\rxh")
+  playing = type_keys(edit state, "\t")
+  expect type_keys(edit state, "l{down}dy ") == playing
+  expect numbers_on(type_keys(edit state, "l")) == "▸ 2"
+}
+
+test "a drop neither recharges the battery nor wins back a star" {
+  var state = played([2], "h" + fly("1 2 3 4 5 A B C D E") + "\\\r/\r")
+  expect type_keys(edit state, "ldy {down}\r").contains("The battery is flat.")
+  expect type_keys(edit state, mark_dry("C3 D3 C4 E4 D5") + "wy").contains("★☆☆ 1 star")
 }

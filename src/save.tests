@@ -124,7 +124,7 @@ test "quitting from a small window gives back no charge, and only looking keeps 
 
     last = start("")
     expect rows(press(last, "l"))[7..9]
-      == ["▸ nursery 1 open 12 8 0 -", "Up Down choose Enter resume other keys go back"]
+      == ["▸ nursery 1 open 12 8 0 -", "Up Down choose Enter resume d drop other keys go back"]
     quit(last, " q")
   })
 }

@@ -60,6 +60,7 @@ fn whole_screen(state: App) {
     ui.column(height: :fill, padding: (1, 0), () => {
       logbook_page.show(state.book, row)
       if state.question is some(question) { ask(state, question) }
+      if not state.message.is_empty() { ui.text(state.message) }
     })
   } else {
     ui.row(height: :fill, gap: 1, padding: (0, 1), () => {
@@ -99,6 +100,7 @@ fn ask(state: App, question: Question) {
     :new_field => words.new_field_question(state.would_lose_passes(), state.is_unsaved)
     :chosen_round if state.is_unsaved => "{words.saving_failed} Go to the chosen field anyway?"
     :chosen_round => "Give up this field for the chosen one?"
+    :drop_round => words.drop_question(state.chosen_round()?.field else panic("no round is chosen"))
     :quit if state.is_unsaved => "{words.saving_failed} Quit, and lose what isn't saved?"
     :quit => "Quit, and leave this field unwatered?"
   }

@@ -247,7 +247,7 @@ fn keystrokes() -> List<Event> {
 
 table answers_to(opener: Str) -> List<Key> {
   "w" or "q" => [:char('y')]
-  "l"        => [:up, :down, :enter]
+  "l"        => [:up, :down, :enter, :char('d')]
   "n"        => [:char('1'), :char('2'), :char('3'), :char('4'), :enter]
   else       => []
 }

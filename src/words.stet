@@ -2,7 +2,7 @@
 import ./game { Game, Outcome, Refusal }
 import ./grid { Line }
 import ./logbook { Round, Stars }
-import ./puzzle { Level }
+import ./puzzle { FieldId, Level }
 
 pub const welcome = "Dryness spreads side to side from each blocked ditch ◆. Fly passes to count "
   + "the dry plots, mark them with x, and press w to water them.\n\nPress ? for the rules."
@@ -20,6 +20,8 @@ pub const practice =
   "You've seen this field's answer, so this is practice. It earns no stars, and isn't kept."
 
 pub const saving_failed = "Saving has failed."
+
+pub const cannot_drop = "Only open rounds can be dropped."
 
 pub const ditch_is_dry = "This plot's ditch is blocked, so it's certainly dry."
 
@@ -61,6 +63,10 @@ pub fn new_field_question(would_lose_passes: Bool, is_unsaved: Bool) -> Text {
   }
 
   text
+}
+
+pub fn drop_question(field: FieldId) -> Text {
+  "Drop {field.level.name} field {field.number} from the logbook?"
 }
 
 pub table outcome(seen: Outcome) -> Str {
