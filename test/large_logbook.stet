@@ -38,7 +38,8 @@ fn expect_within<E>(limit: Duration, name: Str, work: fn() fails E) {
 }
 
 fn main() {
-  write_save(".local/share/paddy/save", large_logbook())
+  save_path: Path = ".local/share/paddy/save"
+  write_save(save_path, large_logbook())
   first = driver.start()
   terminal = Exec.stream(first, :input) else panic("it has no terminal")
   var screen = tui.Pane.new(80, 24, 0)
@@ -58,5 +59,12 @@ fn main() {
     _ = wait_for(again, edit screen, ["▸ delta     4500 "])
   })
 
+  expect_within(3s, "a drop", () => {
+    again.add("dy".bytes)
+    _ = wait_for(again, edit screen, ["▸ delta     4499 "])
+  })
+
   _ = exec.stop(second, :kill, 5s)
+  (_, book) = save.open(save_path)
+  if book.listed().size != 4999 { panic("the drop wasn't saved") }
 }
