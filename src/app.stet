@@ -123,7 +123,7 @@ pub fn App.new(dealt: Puzzle, take book: Logbook = Logbook.new()) -> App {
 pub fn App.field_id(self) -> FieldId { FieldId { level: @level, number: @number } }
 
 // Returns the round that's chosen in the logbook, while that's open.
-pub fn App.chosen_round(self) -> Frozen<Round>? { @book.listed().get(try @logbook_row) }
+pub fn App.chosen_round(self) -> Frozen<Round>? { @book.listed_at(try @logbook_row) }
 
 // Returns this round as the logbook would keep it.
 pub fn App.round(self) -> Round {

@@ -214,8 +214,8 @@ fn browse(edit state: App, row: Size, key: Key) {
 
   match key {
     :up => if row > 0 { state.logbook_row = row - 1 }
-    :down => if row + 1 < state.book.listed().size { state.logbook_row = row + 1 }
-    :enter if state.book.listed().is_empty() => state.logbook_row = none
+    :down => if state.book.listed_at(row + 1) is not none { state.logbook_row = row + 1 }
+    :enter if state.chosen_round() is none => state.logbook_row = none
     :enter if state.would_lose_passes() => state.question = :chosen_round
     :enter => go_to_chosen(edit state)
     :char('d') => match state.chosen_round() {

@@ -125,6 +125,20 @@ pub fn Logbook.listed(self) -> List<Frozen<Round>> {
   @rounds.filter(round => not round.is_dropped()).reversed()
 }
 
+// The game uses these two, since building a long list for each key would slow scrolling.
+pub fn Logbook.listed_count(self) -> Size { @rounds.count(round => not round.is_dropped()) }
+
+pub fn Logbook.listed_at(self, row: Size) -> Frozen<Round>? {
+  var above = 0
+  for round in reverse @rounds {
+    if round.is_dropped() { continue }
+    if above == row { return round }
+    above += 1
+  }
+
+  none
+}
+
 // Keeps this as its field's round, unless that's closed.
 pub fn Logbook.keep(edit self, take round: Round) {
   spec was = old self

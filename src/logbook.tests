@@ -56,6 +56,8 @@ test "a dropped round leaves the list, and keeps only its passes and hints" {
     book_of([round_of(1, played), round_of(2, :won(8)), Round { ..round_of(3, played), hints: 2 }])
   book.drop_round(nursery(3))
   expect book.listed().map(round => round.field.number) == [2, 1]
+  expect book.listed_count() == 2
+  expect [0, 1, 2].map(row => book.listed_at(row)?.field) == [nursery(2), nursery(1), none]
   expect book.round_on(nursery(3))?.value == Round { ..round_of(3, :dropped(flights)), hints: 2 }
   expect book.last_open()?.field == nursery(1) and book.unplayed_from(nursery(3)) == nursery(4)
   expect book.tally(:nursery) == Tally { won: 1, closed: 1, stars: 3, run: 1, best_run: 1 }

@@ -18,8 +18,8 @@ pub fn show(book: Logbook, chosen_row: Size) {
   }
 
   ui.label("")
-  listed = book.listed()
-  if listed.is_empty() {
+  count = book.listed_count()
+  if count == 0 {
     return ui.text(
       "The logbook is empty. A round is kept from its first pass, mark, hint or watering."
     )
@@ -31,9 +31,9 @@ pub fn show(book: Logbook, chosen_row: Size) {
   )
   ui.canvas(height: :fill, (edit frame) => {
     // The chosen row stays in the middle, except near the ends of the list.
-    first = max(min(chosen_row - frame.rows / 2, listed.size - frame.rows), 0)
+    first = max(min(chosen_row - frame.rows / 2, count - frame.rows), 0)
     for y in 0..frame.rows {
-      round = listed.get(first + y) else break
+      round = book.listed_at(first + y) else break
       is_chosen = first + y == chosen_row
       frame.put(
         0,
