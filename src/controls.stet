@@ -33,6 +33,15 @@ spec fn asks_for_field(state: App, key: Key) -> Bool {
   asks_for_new_field(state, key) or asks_for_listed_field(state, key)
 }
 
+spec fn asks_to_drop(state: App, key: Key, field: FieldId) -> Bool {
+  not state.is_help_open
+    and state.question == :drop_round
+    and key == :char('y')
+    and state.chosen_round() is some(round)
+    and round.field == field
+    and round.state is :open(_)
+}
+
 // Presses a key, and saves whatever it has changed before the screen can show that.
 pub fn handle(edit state: App, key: Key) {
   spec was = old state
@@ -47,10 +56,34 @@ pub fn handle(edit state: App, key: Key) {
     or (not was.is_unsaved and state.book == was.book and Saves.store never called)
     or (last Saves.store(book) returned :stored and book == state.book)
 
-  // No key changes a closed round, or the round of any field but the one that's being played.
+  // No key changes a closed round, or any round but the one that's being played or dropped.
   claim every field: FieldId {
-    if field != state.field_id() or (was.book.round_on(field) is some(kept) and kept.is_closed()) {
+    if (field != state.field_id() and not asks_to_drop(was, key, field))
+        or (was.book.round_on(field) is some(kept) and kept.is_closed()) {
       state.book.round_on(field) == was.book.round_on(field)
+    }
+  }
+
+  // A drop takes the chosen round off the list, and changes no other, nor their order.
+  claim every field: FieldId {
+    if asks_to_drop(was, key, field) { state.book.is_after_drop(was.book, field) }
+  }
+
+  // A dropped round stays so until its field is being played, with something that it doesn't have.
+  claim every field: FieldId {
+    if was.is_kept() and was.book.round_on(field) is some(kept) and kept.is_dropped() {
+      state.book.round_on(field) == kept
+        or (field == state.field_id() and not state.is_described_by(kept.value))
+    }
+  }
+
+  // No key, on any field, makes the logbook forget a charge that was spent or a hint that was
+  // taken.
+  claim every field: FieldId {
+    if was.is_kept() and was.book.round_on(field) is some(kept) {
+      state.book.round_on(field) is some(now)
+        and now.passes() >= kept.passes()
+        and now.hints >= kept.hints
     }
   }
 
@@ -59,7 +92,7 @@ pub fn handle(edit state: App, key: Key) {
   press(edit state, key)
 
   // Practice isn't kept, but a change to it is another chance to save the other rounds.
-  if state.keep_round() or is_dropping or (state.is_unsaved and state.round() != before) {
+  if is_dropping or state.keep_round() or (state.is_unsaved and state.round() != before) {
     state.is_unsaved = Saves.store(state.book) is not :stored
   }
 }
@@ -82,7 +115,14 @@ pub fn press(edit state: App, key: Key) {
     or (state.field_id() == was.field_id()
       and state.par == was.par
       and state.is_practice == was.is_practice)
-  claim state.book == was.book and state.is_unsaved == was.is_unsaved
+  claim state.is_unsaved == was.is_unsaved
+
+  // Only a drop that the player has agreed to changes the logbook, and it keeps the round in step.
+  claim if was.chosen_round() is some(chosen) and asks_to_drop(was, key, chosen.field) {
+    state.book.is_after_drop(was.book, chosen.field) and (state.is_kept() or not was.is_kept())
+  } else {
+    state.book == was.book
+  }
 
   // A field starts unwatered, with its level's whole battery or else as its round was left.
   claim if is_dealing {

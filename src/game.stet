@@ -215,6 +215,7 @@ pub fn Game.undo(edit self) {
 // Throws away the marks, and all that undo could bring back.
 pub fn Game.clear_marks(edit self) {
   claim @survey == old @survey and @is_watered == old @is_watered
+  claim @is_watered or @markings.is_empty()
 
   if @is_watered { return }
   @markings.clear()

@@ -118,7 +118,11 @@ pub fn Logbook.round_on(self, field: FieldId) -> Frozen<Round>? {
   @rounds.first_where(round => round.field == field)
 }
 
-pub fn Logbook.last_open(self) -> Frozen<Round>? { @rounds.last_where(round => round.is_open()) }
+pub fn Logbook.last_open(self) -> Frozen<Round>? {
+  claim if result is some(round) { round.state is :open(_) }
+
+  @rounds.last_where(round => round.is_open())
+}
 
 // Returns the rounds that the player sees, with the last changed first.
 pub fn Logbook.listed(self) -> List<Frozen<Round>> {
@@ -126,17 +130,38 @@ pub fn Logbook.listed(self) -> List<Frozen<Round>> {
 }
 
 // The game uses these two, since building a long list for each key would slow scrolling.
-pub fn Logbook.listed_count(self) -> Size { @rounds.count(round => not round.is_dropped()) }
+pub fn Logbook.listed_count(self) -> Size {
+  claim result == @listed().size
+
+  @rounds.count(round => not round.is_dropped())
+}
 
 pub fn Logbook.listed_at(self, row: Size) -> Frozen<Round>? {
+  claim result == @listed().get(row)
+  claim if result is some(round) { @rounds.has(round) and not round.is_dropped() }
+
   var above = 0
-  for round in reverse @rounds {
+  for at, round in reverse @rounds {
+    invariant above <= row and above == @rounds[at..].count(other => not other.is_dropped())
+
     if round.is_dropped() { continue }
+    proof row_in_list(@rounds, at)
     if above == row { return round }
     above += 1
   }
 
   none
+}
+
+// A listed round's row is the number of listed rounds that have changed since it did.
+proof fn row_in_list(rounds: [Frozen<Round>], at: Size) {
+  require at < rounds.size and rounds[at].state is not :dropped(_)
+
+  spec shown = rounds.filter(round => not round.is_dropped())
+  spec row = rounds[at + 1..].count(round => not round.is_dropped())
+  claim row < shown.size and shown[shown.size - 1 - row] == rounds[at]
+
+  if at + 1 < rounds.size { row_in_list(rounds[..rounds.size - 1], at) }
 }
 
 // Keeps this as its field's round, unless that's closed.
@@ -165,11 +190,48 @@ pub fn Logbook.keep(edit self, take round: Round) {
   @rounds.push(Frozen.of(round))
 }
 
+// Returns whether this is what dropping the field's open round makes of the earlier logbook.
+pub spec fn Logbook.is_after_drop(self, earlier: Logbook, field: FieldId) -> Bool {
+  opaque
+  earlier.round_on(field) is some(kept)
+    and kept.state is :open(made)
+    and @round_on(field) == Frozen.of(Round { ..kept.value, state: :dropped(made.flights) })
+    and @listed() == earlier.listed().filter(round => round.field != field)
+    and closed_among(@rounds) == closed_among(earlier.rounds)
+    and every other: FieldId {
+      other == field or @round_on(other) == earlier.round_on(other)
+    }
+}
+
 // Takes this field's round off the list and throws its marks away, if it's open.
 pub fn Logbook.drop_round(edit self, field: FieldId) {
+  spec was = old self
+  claim if was.round_on(field) is some(kept) and kept.is_open() {
+    @is_after_drop(was, field)
+  } else {
+    self == was
+  }
+
+  claim if was.is_possible() { @is_possible() }
+
   if @round_on(field) is some(kept) and kept.state is :open(made) {
+    proof open_rounds_can_go(@rounds, field)
+    proof list_without(@rounds, field)
     @keep(Round { ..kept.value, state: :dropped(made.flights) })
   }
+}
+
+proof fn list_without(rounds: [Frozen<Round>], field: FieldId) {
+  claim rounds
+      .filter(round => round.field != field)
+      .filter(round => not round.is_dropped())
+      .reversed()
+    == rounds
+      .filter(round => not round.is_dropped())
+      .reversed()
+      .filter(round => round.field != field)
+
+  if not rounds.is_empty() { list_without(rounds[..rounds.size - 1], field) }
 }
 
 // Removing a field's round that isn't closed leaves the closed ones as they were.
@@ -243,6 +305,16 @@ spec fn best_run_in(rounds: [Frozen<Round>], level: Level) -> Int {
   }
 }
 
+proof fn only_closed_rounds_count(rounds: [Frozen<Round>], level: Level) {
+  claim run_after(rounds, level) == run_after(closed_among(rounds), level)
+  claim best_run_in(rounds, level) == best_run_in(closed_among(rounds), level)
+  claim every tally: Tally {
+    tally.is_true_of(rounds, level) == tally.is_true_of(closed_among(rounds), level)
+  }
+
+  if not rounds.is_empty() { only_closed_rounds_count(rounds[..rounds.size - 1], level) }
+}
+
 pub fn Logbook.tally(self, level: Level) -> Tally {
   claim result.is_true_of(@rounds, level)
 
@@ -259,4 +331,13 @@ pub fn Logbook.tally(self, level: Level) -> Tally {
   }
 
   tally
+}
+
+// A drop changes no level's counts, stars or runs.
+pub proof fn drop_keeps_tally(earlier: Logbook, later: Logbook, field: FieldId, level: Level) {
+  require later.is_after_drop(earlier, field)
+  claim later.tally(level) == earlier.tally(level)
+
+  only_closed_rounds_count(earlier.rounds, level)
+  only_closed_rounds_count(later.rounds, level)
 }
