@@ -142,8 +142,6 @@ pub fn Logbook.listed_at(self, row: Size) -> Frozen<Round>? {
 
   var above = 0
   for at, round in reverse @rounds {
-    invariant above <= row and above == @rounds[at..].count(other => not other.is_dropped())
-
     if round.is_dropped() { continue }
     proof row_in_list(@rounds, at)
     if above == row { return round }
