@@ -82,7 +82,7 @@ as noted. They cover the calls that return, so they don't rule out a panic.
 - A pass's total is the exact number of dry plots on its line, from edge to edge.
 - No key changes the field or gives back a charge or a hint, and once the field is watered none
   changes the round, unless that key chooses a field by `n` or from the logbook. A field that has no
-  open round starts with a full battery.
+  open or dropped round starts with a full battery.
 - Only Enter spends a charge, and it buys the aimed line as long as that's new, there's charge and
   the field isn't watered. The battery is never overdrawn, and no line is paid for twice, from
   whichever plot it's aimed.
@@ -98,11 +98,17 @@ as noted. They cover the calls that return, so they don't rule out a panic.
 - On the same field, an open round comes back exactly, with its passes, battery, marks, undo history
   and count of hints. Whatever a save holds, a round that's resumed from it has exact totals and a
   battery that isn't overdrawn.
-- No key changes a closed round, or the round of any field but the one that's being played. Closed
+- No key changes a closed round, or any round but the one that's being played or dropped. Closed
   rounds stay in the order of watering, and a field that has one is always practice.
+- A round is dropped when you answer y, if it's open. That takes it off the list and throws away its
+  marks and undo history. It changes no other round, nor their order, nor any level's counts, stars
+  or runs.
+- A dropped round stays off the list until you've added a pass, a mark, a hint or a watering on its
+  field, and then it's listed again.
+- No key lowers the number of passes or hints that's kept for any field, even by dropping its round.
 - Stars follow the rule above, and each level's counts, stars and runs are those of the logbook's
   rounds.
-- `n` chooses a field that isn't in the logbook, as long as the level has one.
+- `n` chooses a field that's neither listed nor dropped, as long as the level has one.
 
 **Hints**
 - When a hint says that plots are dry or wet, that marks are wrong or that you're ready to water,
@@ -132,9 +138,10 @@ as noted. They cover the calls that return, so they don't rule out a panic.
 - The file itself: that a kill or a power cut loses nothing that was shown, that a damaged or
   unreadable save is refused and left alone, and that a second game is kept out. Most of these tests
   run the whole game on a simulated machine.
-- Which round the game starts on, and that each number goes on dealing the same field.
-- The logbook's page and its keys, the stars in the reveal, the warnings, and that "Not saved" is
-  drawn.
+- Which round the game starts on, that each number goes on dealing the same field, and that a save
+  from before rounds could be dropped still loads.
+- The logbook's page and its keys, where the choice goes after a drop, the stars in the reveal, the
+  warnings, and that "Not saved" is drawn.
 - Speed. With 5,000 open rounds of 22 passes and 100 marks each, starting took 0.07 s, and a pass
   0.01 s with its save.
 - That no symbol is lost in its background, even on a terminal with 16 colors.

@@ -77,8 +77,7 @@ pub fn handle(edit state: App, key: Key) {
     }
   }
 
-  // No key, on any field, makes the logbook forget a charge that was spent or a hint that was
-  // taken.
+  // No key makes the logbook forget a charge that was spent or a hint that was taken.
   claim every field: FieldId {
     if was.is_kept() and was.book.round_on(field) is some(kept) {
       state.book.round_on(field) is some(now)
@@ -135,7 +134,7 @@ pub fn press(edit state: App, key: Key) {
 
   claim if was.can_be_saved() { state.can_be_saved() }
 
-  // A new field is one that isn't in the logbook, as long as its level has one.
+  // A new field is one that's neither listed nor dropped, as long as its level has one.
   claim every number: FieldNumber {
     if asks_for_new_field(was, key)
         and was.book.round_on(FieldId { level: state.level, number }) is none {
