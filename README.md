@@ -70,44 +70,48 @@ damaged or is in use by another game, the game says which, exits with 1 and leav
 saving fails, play goes on, and the screen says "Not saved" until a later change saves everything.
 
 ## What's proved
-The proofs are about the game's state. They stop where that's turned into words and drawn, except
-as noted. They cover the calls that return, so they don't rule out a panic.
+The proofs are about what the game knows and keeps. How that's worded and drawn is only tested,
+except where noted. They don't rule out a crash.
 
 **Fields**
 - Every dry plot is joined to a blocked ditch.
-- For every field that's dealt, there are passes that no other answer fits. They're whole lines of
-  that field, and a fresh round lets you buy them all, with three to five charges to spare.
+- Every field has a set of passes whose totals leave only one answer. A fresh round lets you buy
+  them all, with three to five charges to spare.
 
 **Play**
 - A pass's total is the exact number of dry plots on its line, from edge to edge.
-- No key changes the field or gives back a charge or a hint, and once the field is watered none
-  changes the round, unless that key chooses a field by `n` or from the logbook. A field that has no
-  open or dropped round starts with a full battery.
+- Until you choose a field by `n` or from the logbook, no key changes the field, gives back a charge
+  or a hint, or lets you play on after watering.
+- A new field, or one that you practice, starts with a full battery.
 - Only Enter spends a charge, and it buys the aimed line as long as that's new, there's charge and
   the field isn't watered. The battery is never overdrawn, and no line is paid for twice, from
   whichever plot it's aimed.
-- A total agrees or clashes by the rule in NOTES.md, and right marks never clash. A blocked ditch's
-  plot is always marked dry.
+- A total agrees when that many plots on its line are marked dry. It clashes when more are, or when
+  too few are left blank to reach it. Right marks never clash.
+- A blocked ditch's plot is always marked dry.
 - The field is watered only when you answer y. The plots that are watered are those marked dry, and
   you win exactly when they're the dry ones.
 
 **Kept rounds**
-- After every key, the logbook has the round as it is, unless that's practice or is untouched. Unless
-  "Not saved" is due, any change to the logbook has been stored, and the store reported success.
-- The bytes for a logbook that was built by play read back as the same logbook.
-- On the same field, an open round comes back exactly, with its passes, battery, marks, undo history
-  and count of hints. Whatever a save holds, a round that's resumed from it has exact totals and a
-  battery that isn't overdrawn.
+- After every key, the round is kept as it stands, unless it's practice or you haven't touched it.
+- After every change to the logbook, either the game was told that saving worked, or it has
+  "Not saved" to show.
+- A save that the game wrote reads back as the same logbook, as long as its bytes are intact.
+- An open round comes back exactly, with its passes, battery, marks, undo history and count of
+  hints, as long as its number still deals the same field.
+- Whatever a save holds, a round that's resumed from it has exact totals and a battery that isn't
+  overdrawn.
 - No key changes a closed round, or any round but the one that's being played or dropped. Closed
   rounds stay in the order of watering, and a field that has one is always practice.
-- A round is dropped when you answer y, if it's open. That takes it off the list and throws away its
-  marks and undo history. It changes no other round, nor their order, nor any level's counts, stars
-  or runs.
-- A dropped round stays off the list until you've added a pass, a mark, a hint or a watering on its
-  field, and then it's listed again.
+- Dropping an open round takes it off the list, and throws away its marks and undo history. It
+  changes no other round, nor their order, nor any level's counts, stars or runs.
+- A dropped round stays off the list until you fly, mark, take a hint or water on its field.
+- A round that has a mark or has been watered is listed, even if it was once dropped. That a pass or
+  a hint alone lists a round is only tested.
 - No key lowers the number of passes or hints that's kept for any field, even by dropping its round.
-- Stars follow the rule above, and each level's counts, stars and runs are those of the logbook's
-  rounds.
+- A win earns a star, another for no more passes than par, and another if no hints were counted.
+  That each hint is counted is only tested.
+- Each level's counts, stars and runs are those of the logbook's rounds.
 - `n` chooses a field that's neither listed nor dropped, as long as the level has one.
 
 **Hints**
@@ -116,16 +120,18 @@ as noted. They cover the calls that return, so they don't rule out a panic.
 - Its argument is valid in the order that it's given. It starts from the ditches and from marks of
   yours that must be right, and each step needs only one bought total or the rule about ditches.
 - A pass that it suggests is one that you can buy, and no other new line crosses more of the plots
-  that it can't settle. When it says to guess, the reason that it gives is true.
+  that it can't settle.
+- When it says to guess, it's right that the battery is flat, or that no new line crosses those
+  plots. Your passes may still leave only one answer, by a longer argument than a hint can follow.
 - For as long as a hint is showing, what it says of plots and of the battery stays true, and its pass
   can still be bought. Having it mark for you only makes a mark right, or clears a wrong one.
 - Choosing a hint always ends.
 
 **Secrecy**
-- Take two games that differ only in their hidden fields. The same key leaves them with the same
-  marks, hint and message, unless it waters them, buys a total that differs or chooses a field.
-  Until they're watered, their boards are drawn the same, in symbols and colors, and their rounds are
-  kept the same in the save.
+- Until you water, the board's symbols and colors and the saved round give nothing away. They'd be
+  the same for any other hidden field with the same par, ditches and bought totals.
+- So would the marks, hint and message that a key leaves you with, unless that key waters the field
+  or chooses one.
 
 ## What's only tested
 - That following the hints from the start wins, in par, and that after any other start it leads to a
