@@ -1,5 +1,39 @@
 # Reviews
 
+## 2027-01-09, of f30524b
+No bug found. I looked where the review below didn't, and its five questions are still open.
+
+### What I tried
+- **Failing disks.** In 186 runs of the built game, a system call on the way to loading or saving
+  met a full disk, an I/O error or a denial, or the game was killed there. In one more, a write was
+  cut short. No save was damaged, and all that was shown without "Not saved" came back.
+- **An older save,** made by the game as it was before drops. It loads, with the same logbook.
+- **64,000 fields,** from the highest numbers of each level, through a caller that I didn't commit.
+  None took over 0.15 s to deal or to give a hint. On half of them I followed the hints from the
+  start, and each won in par. On 300 of each level, my own search found just one answer.
+- **The fullest screens at 80 by 24:** every hint of four fields, 17 diagonals on a delta field, and
+  a win with "Not saved" and a question under it. Nothing was cut off.
+- **Terminals:** windows from 1 by 1 to 5,000 columns wide, odd values of TERM, NO_COLOR, keypad and
+  function keys, a terminal's own replies, four signals, and Ctrl-Z with bg, fg, a resize and kill.
+- **30,000 marks in one round.** It restarts in 0.2 s, and undo is immediate.
+
+The disk's faults were injected, and I didn't try a real power cut.
+
+### For the owner to decide
+1. **Quitting doesn't try to save again, even if it would now work.** Win a field while the disk is
+   full, so that the screen says "Not saved". Make room, and press q and y. The game warns, and the
+   win is lost. Starting a new field first, by n and 1, does save it, but the screen doesn't suggest
+   that. NOTES.md lists when saving is retried.
+2. **Two numbers can deal the same nursery field, and the second isn't practice.** Water nursery 31
+   at once, and read its answer. On nursery 148, mark A2, A3, A4, B4 and B5 dry, and water: three
+   stars, with no passes. About one pair of nursery numbers in 13,000 is alike, so a player has an
+   even chance of a repeat within 135 rounds. It's far rarer on terrace, and I saw none above that.
+3. **On a disk that has no file locks, nothing is ever saved.** With flock failing as it can on a
+   network home folder (ENOLCK), every change says "Not saved", with no reason, though the folder
+   can be written. NOTES.md speaks only of a folder that can't be.
+4. **The game from before drops calls a newer save damaged.** Drop a round, and start f345a1f on that
+   save. It leaves the file alone, but a player who believes it might delete a good logbook.
+
 ## 2027-01-09, of 023eddd
 No bug found.
 
