@@ -1,14 +1,16 @@
 // These tests start the real game again and again, on a simulated machine.
 import file_details
+import io
 import tasks
 import extra/tui
 import server/scenarios {
   HostProcess, main_host, read_file_bytes, run_command, set_disk_fault, start_command, write_file,
 }
 import ./main as paddy
-import ./screens { down, fly, mark_dry, rows }
+import ./screens { down, fly, mark_dry, rows, side_panel }
 
-const home_save = "/home/ada/.local/share/paddy/save"
+const home_folder = "/home/ada/.local/share/paddy"
+const home_save = "{home_folder}/save"
 
 const escape = "\x1b"
 
@@ -60,7 +62,7 @@ test "a round comes back after a kill, with its undo history and its hints" with
 
     refused = press(resumed, fly("2"))
     expect refused.contains("flown this line already") and refused.contains("12 of 14")
-    harvest = screens.side_panel(press(resumed, "wy"))
+    harvest = side_panel(press(resumed, "wy"))
     expect harvest.contains("Not quite right. ☆☆☆ no stars")
     expect harvest.contains("You flew 2 passes, and took 1 hint.")
     quit(resumed)
@@ -286,7 +288,7 @@ test "whenever the game or the power stops, what the screen showed comes back" w
 }
 
 fn charges_on(shown: Str) -> Int {
-  screens.side_panel(shown).words().get(1)?.to_int() else panic("no battery in {shown}")
+  side_panel(shown).words().get(1)?.to_int() else panic("no battery in {shown}")
 }
 
 test "a dropped round stays off the list over a kill, until its field is played again"
@@ -411,5 +413,62 @@ test "whenever the game or the power stops, a drop that was shown lasts, and ref
     expect is_dropped or shown.contains("Not saved") or not shown.contains("The logbook is empty.")
     expect charges_on(back) == 11 and marks_on(back, 5).has('x') == not is_dropped
     quit(second, " q")
+  })
+}
+
+// Does something to the machine's files, as the player might from another window.
+fn by_hand(work: fn() fails io.Error) {
+  main_host().run_function(() => work() catch e { panic("{e}") })
+}
+
+fn put_file_in_folders_place() {
+  by_hand(() => io.rename("/home/ada/.local/share/paddy", "/home/ada/away"))
+  write_file(home_folder, "in the way")
+}
+
+// Wins nursery 2 with one pass, of which only the pass is saved.
+fn win_unsaved() -> HostProcess {
+  running = start("--field 2")
+  _ = press(running, fly("1"))
+  put_file_in_folders_place()
+  won = press(running, mark_dry("C3 D3 C4 E4 D5") + "wy")
+  expect won.contains("3 stars") and won.contains("Not saved")
+  running
+}
+
+test "the logbook and q say that a file is in the folder's place, and the reveal still fits"
+    with scenarios {
+  on_a_machine(() => {
+    running = win_unsaved()
+    harvest = side_panel(screen(running))
+    expect rows(press(running, "l"))[8..10]
+      == ["Not saved: a file is in the folder's place.", home_save]
+    expect side_panel(press(running, " q"))
+      == "{harvest} Saving has failed. Quit, and lose what isn't saved? A file is in the folder's place."
+    quit(running, "y")
+  })
+}
+
+test "a disk with no locks is told from a full one, even with a long path and a long list"
+    with scenarios {
+  on_a_machine(() => {
+    path = "{"a".repeat(200)}/{"b".repeat(94)}/mine"
+    for number in 1..=30 { quit(start("--save {path} --field {number}"), "\rq") }
+    (has_flock, reason) = each((false, "he save can't be locked."), (true, "he disk is full."))
+    main_host().edit_disk(disk => disk.has_flock = has_flock)
+    running = start("--save {path}")
+    if has_flock { set_disk_fault(:full) }
+    expect press(running, fly("2")).contains("Not saved")
+
+    listing = rows(press(running, "l" + down.repeat(29)))
+    expect listing.last_items(4) == [
+      "▸ nursery 1 open 1 8 0 -",
+      "Not saved: t{reason}",
+      "…{path.last_bytes(77)}",
+      "Up Down choose Enter resume d drop other keys go back",
+    ]
+
+    expect side_panel(press(running, " q")).ends_with("T{reason}")
+    quit(running, "y")
   })
 }
