@@ -11,6 +11,7 @@ import ./screens { down, fly, mark_dry, rows, side_panel }
 
 const home_folder = "/home/ada/.local/share/paddy"
 const home_save = "{home_folder}/save"
+const home_lock = "{home_save}.lock"
 
 const escape = "\x1b"
 
@@ -470,5 +471,58 @@ test "a disk with no locks is told from a full one, even with a long path and a 
 
     expect side_panel(press(running, " q")).ends_with("T{reason}")
     quit(running, "y")
+  })
+}
+
+// What can stop a save, and what the player has to be told of it.
+table Obstacle   | reason: Str {
+  full_disk      | "the disk is full"
+  failing_disk   | "the system reported an error"
+  no_permission  | "permission is denied"
+  file_as_folder | "a file is in the folder's place"
+  folder_as_save | "something else is in the save's place"
+  no_locks       | "the save can't be locked"
+  running_game   | "another game has the save"
+  finished_game  | "another game has written the save"
+}
+
+// Returns the other game, if it leaves one running.
+fn obstruct(obstacle: Obstacle) -> HostProcess? {
+  if obstacle is :no_locks | :running_game | :finished_game { scenarios.remove_file(home_lock) }
+  match obstacle {
+    :full_disk => set_disk_fault(:full, optional: true)
+    :failing_disk => set_disk_fault(:error, optional: true, checks_next_run: false)
+    :no_permission => main_host().edit_disk(disk => disk.denied = [home_save, home_lock])
+    :file_as_folder => put_file_in_folders_place()
+    :folder_as_save => by_hand(() => io.make_folders("/home/ada/.local/share/paddy/save"))
+    :no_locks => main_host().edit_disk(disk => disk.has_flock = false)
+    :running_game => return start("")
+    :finished_game => quit(start("--level terrace --field 12"), "\rq")
+  }
+
+  none
+}
+
+test "whatever stopped the latest save is named in full, even under the longest reveal"
+    with scenarios {
+  on_a_machine(() => {
+    // The win's save is denied, which leaves the lock free for another game.
+    main_host().edit_disk(disk => disk.denied = [home_lock])
+    running = start("--field 2")
+    harvest = side_panel(press(running, fly("1") + mark_dry("C3 D3 C4 E4 D5") + "wy"))
+    expect harvest.ends_with("Come for dinner at harvest!\"")
+    main_host().edit_disk(disk => disk.denied = [])
+
+    obstacle = each(Obstacle.all)
+    other = obstruct(obstacle)
+    expect rows(press(running, "l\ryl")).last_items(3)[..2]
+      == ["Not saved: {obstacle.reason}.", home_save]
+    expect side_panel(press(running, " " + fly("1") + mark_dry("C3 D3 C4 E4 D5") + "wyq"))
+      .lower_ascii()
+      .ends_with(
+        "harvest!\" saving has failed. quit, and lose what isn't saved? {obstacle.reason}."
+      )
+    quit(running, "y")
+    if other is some(game) { quit(game) }
   })
 }
