@@ -64,6 +64,8 @@
   at the first change. Until it can write there, it can't keep a second game out.
 - After saving fails, it's tried again at each change to a round, even in practice, and on going to
   another round.
+- The reason for a failed save is that of the latest try. An error that has no words of its own is
+  "the system reported an error", or "the save can't be locked" if it came from taking the lock.
 - If another game has written the save meanwhile, as it could if the lock was removed, saving fails
   and leaves that game's rounds alone.
 - An empty file is a damaged save, and not a missing one.

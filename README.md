@@ -68,6 +68,9 @@ The save is `~/.local/share/paddy/save`, or the file that you name with `--save 
 its folder, and an empty file beside it whose name ends in `.lock`. If the save can't be read, is
 damaged or is in use by another game, the game says which, exits with 1 and leaves it alone. If
 saving fails, play goes on, and the screen says "Not saved" until a later change saves everything.
+The logbook then gives the reason and the save's path, and the question that `q` asks gives the
+reason. The game never saves to a disk that has no file locks, as a network home folder may be, so
+name a place on another disk with `--save`.
 
 ## What's proved
 The proofs are about what the game knows and keeps. How that's worded and drawn is only tested,

@@ -7,6 +7,7 @@ import ./hint { Hint }
 import ./logbook { Logbook, Round, State, Stars }
 import ./moves { Moves }
 import ./puzzle { FieldId, FieldNumber, Level, Puzzle }
+import ./save { Failure, Saves }
 import ./words
 
 // Something that has to be answered before play goes on.
@@ -21,8 +22,8 @@ pub data App {
   book: Logbook = Logbook.new(),
   // Whether this field's round was closed already, so that the player has seen its answer.
   is_practice: Bool = false,
-  // Whether the latest try to save the logbook failed.
-  is_unsaved: Bool = false,
+  // Why the latest try to save the logbook failed, if it did.
+  save_failure: Failure? = none,
   cursor: Plot = 0,
   direction: Direction = :row,
   message: Text = "",
@@ -161,6 +162,16 @@ pub fn App.keep_round(edit self) -> Bool {
   has_changed
 }
 
+pub fn App.is_unsaved(self) -> Bool { @save_failure is not none }
+
+pub fn App.save(edit self) {
+  @save_failure = match Saves.store(@book) {
+    :stored => none
+    :failed(failure) => failure
+    :timed_out | :canceled | :malformed => :other
+  }
+}
+
 // Drops the chosen round. The choice moves to the one that was below it, or else to the one above.
 pub fn App.drop_chosen(edit self) {
   (some(row), some(chosen)) = (@logbook_row, @chosen_round()) else return
@@ -179,7 +190,7 @@ pub fn App.stars(self) -> Stars {
 
 // Returns whether to warn the player before leaving this round.
 pub fn App.would_lose_passes(self) -> Bool {
-  @is_unsaved or (@is_practice and not @game.is_watered and not @game.survey.passes.is_empty())
+  @is_unsaved() or (@is_practice and not @game.is_watered and not @game.survey.passes.is_empty())
 }
 
 pub fn App.side(self) -> Side { @game.survey.side }

@@ -52,8 +52,8 @@ pub fn handle(edit state: App, key: Key) {
   claim if was.is_consistent() { state.is_consistent() }
 
   // Unless the screen is to say "Not saved", the logbook is the one that was last saved.
-  claim state.is_unsaved
-    or (not was.is_unsaved and state.book == was.book and Saves.store never called)
+  claim state.is_unsaved()
+    or (not was.is_unsaved() and state.book == was.book and Saves.store never called)
     or (last Saves.store(book) returned :stored and book == state.book)
 
   // No key changes a closed round, or any round but the one that's being played or dropped.
@@ -91,8 +91,8 @@ pub fn handle(edit state: App, key: Key) {
   press(edit state, key)
 
   // Practice isn't kept, but a change to it is another chance to save the other rounds.
-  if is_dropping or state.keep_round() or (state.is_unsaved and state.round() != before) {
-    state.is_unsaved = Saves.store(state.book) is not :stored
+  if is_dropping or state.keep_round() or (state.is_unsaved() and state.round() != before) {
+    state.save()
   }
 }
 
@@ -114,7 +114,7 @@ pub fn press(edit state: App, key: Key) {
     or (state.field_id() == was.field_id()
       and state.par == was.par
       and state.is_practice == was.is_practice)
-  claim state.is_unsaved == was.is_unsaved
+  claim state.save_failure == was.save_failure
 
   // Only a drop that the player has agreed to changes the logbook, and it keeps the round in step.
   claim if was.chosen_round() is some(chosen) and asks_to_drop(was, key, chosen.field) {
@@ -275,7 +275,9 @@ fn go_to_chosen(edit state: App) {
 
 fn go_to(edit state: App, wanted: FieldId) {
   spec was = old state
-  claim state.field_id() == wanted and state.book == was.book and state.is_unsaved == was.is_unsaved
+  claim state.field_id() == wanted
+    and state.book == was.book
+    and state.save_failure == was.save_failure
   claim state.is_consistent() and state.is_kept() and state.hint is none
   claim not state.game.is_watered and state.game.allowance == state.level.allowance
   claim if was.can_be_saved() { state.can_be_saved() }
@@ -284,7 +286,7 @@ fn go_to(edit state: App, wanted: FieldId) {
   }
 
   next = App.new(puzzle.deal(wanted.level, wanted.number), state.book)
-  state = App { ..next, is_unsaved: state.is_unsaved }
+  state = App { ..next, save_failure: state.save_failure }
 }
 
 fn chosen_level(key: Key, current: Level) -> Level? {
@@ -300,7 +302,7 @@ fn chosen_level(key: Key, current: Level) -> Level? {
 fn play(edit state: App, key: Key) {
   spec was = old state
   claim state.book == was.book
-    and state.is_unsaved == was.is_unsaved
+    and state.save_failure == was.save_failure
     and state.field_id() == was.field_id()
     and state.par == was.par
     and state.is_practice == was.is_practice

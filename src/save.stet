@@ -1,13 +1,39 @@
 // Keeps the logbook in a file between runs.
 import file_details
 import io
+import system { FsError }
 import xxh
 import ./logbook { Logbook }
 import ./save_format
 
 pub port Saves {
   // Replaces the saved logbook, all at once.
-  store(book: Logbook) keeps within forever -> stored | failed
+  store(book: Logbook) keeps within forever -> stored | failed(Failure)
+
+  // Returns where it's saved, to show the player.
+  place() readonly -> Text
+}
+
+// Why a save failed. Under the longest reveal, the side panel has one line for the reason.
+pub table Failure | reason: Str {
+  full            | "the disk is full"
+  read_only       | "the disk is read-only"
+  denied          | "permission is denied"
+  file_as_folder  | "a file is in the folder's place"
+  not_a_file      | "something else is in the save's place"
+  no_lock         | "the save can't be locked"
+  held            | "another game has the save"
+  written         | "another game has written the save"
+  other           | "the system reported an error"
+}
+
+table failure_for(reason: FsError) -> Failure {
+  :full                   => :full
+  :read_only              => :read_only
+  :denied                 => :denied
+  :not_folder             => :file_as_folder
+  :is_folder or :not_file => :not_a_file
+  else                    => :other
 }
 
 pub type Trouble = unreadable(io.Error) | damaged | in_use
@@ -39,7 +65,7 @@ pub fn open(path: Path) -> (Tenancy, Logbook) {
   // Where no lock can be made, play goes on as it does when saving fails.
   var tenancy = Tenancy { lock: none }
   _ = tenancy.hold(lock_beside(path)) catch e {
-    if e.reason is :busy { fail Trouble.in_use }
+    if e is Failure(:held) { fail Trouble.in_use }
   }
 
   found = read(path) catch e { fail Trouble.unreadable(e) }
@@ -54,7 +80,14 @@ pub fn open(path: Path) -> (Tenancy, Logbook) {
 fn lock_beside(path: Path) -> io.Lock {
   target = file_details.resolve_link(path)
   if target.parent() is some(folder) { io.make_folders(folder) }
-  io.lock("{target}.lock", 0s)
+  io.lock("{target}.lock", 0s) catch e {
+    fail match failure_for(e.reason) {
+      _ if e.reason is :busy => Failure.held
+      // A disk that has no locks may answer with any error.
+      :other => Failure.no_lock
+      known => known
+    }
+  }
 }
 
 // It fails if something else has the name, since reading a pipe or a device might never end.
@@ -73,18 +106,24 @@ fn read(path: Path) -> List<u8>? {
 
 pub SaveFile is Saves {
   fn store(self, book: Logbook) -> Saves.store {
-    replace_save(@path, save_format.encode(book)) catch _ { return :failed }
+    replace_save(@path, save_format.encode(book)) catch e {
+      return :failed(match e {
+        Failure(failure) => failure
+        io.Error(error) => failure_for(error.reason)
+      })
+    }
+
     :stored
   }
+
+  fn place(self) -> Text { @path.display() }
 }
 
 fn replace_save(path: Path, saved: [u8]) {
   if not Tenant.has_lock() { Tenant.hold(lock_beside(path)) }
 
   // Another game may have saved while there was no lock, or after someone removed it.
-  if read(path) is some(found) and not Tenant.knows(xxh.xxh64(found)) {
-    fail io.error(path, :changed)
-  }
+  if read(path) is some(found) and not Tenant.knows(xxh.xxh64(found)) { fail Failure.written }
 
   // Even a save that fails may have replaced the file.
   Tenant.learn(xxh.xxh64(saved))

@@ -325,7 +325,10 @@ test "a dropped round stays off the list over a kill, until its field is played 
 }
 
 // Returns the rows of the logbook's list, from those of the screen.
-fn listed(shown: [Text]) -> List<Text> { copy shown[7..shown.size - 1] }
+fn listed(shown: [Text]) -> List<Text> {
+  end = shown.find_where(row => row.starts_with("Not saved:")) else shown.size - 1
+  copy shown[7..end]
+}
 
 // Returns the ditches and marks on the board, in reading order.
 fn marks_on(shown: Str, side: Int) -> Text {

@@ -20,6 +20,8 @@ pub data NoFile {}
 
 pub NoFile is Saves {
   fn store(self, _book: Logbook) -> Saves.store { :stored }
+
+  fn place(self) -> Text { "nowhere" }
 }
 
 // Types these keys, and returns what's then on the screen. A Session needs no terminal.
@@ -64,7 +66,8 @@ pub fn side_panel(screen: Str) -> Text {
   lines = screen.lines()
   top = lines.find_where(line => line.contains("Battery")) else panic("no battery in {screen}")
   edge = lines[top].cut_text("Battery").0.size
-  beside = lines[top..lines.size - 2].map(
+  bottom = lines.find_last_where(line => line.contains(" fly ")) else lines.size - 1
+  beside = lines[top..bottom].map(
     line => line.pad_end(edge).char_list()[edge..].map(cell => "{cell}").join("")
   )
   beside.join(" ").words().list().join(" ")

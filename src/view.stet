@@ -1,4 +1,6 @@
 // What the screen shows.
+import printf
+import unicode
 import extra/term_ui as ui
 import extra/tui { Color, Run, Style }
 import ./app { App, Question }
@@ -9,6 +11,7 @@ import ./game { Game, Outcome }
 import ./grid { Direction, Line }
 import ./help
 import ./logbook_page
+import ./save { Failure, Saves }
 import ./words
 
 const least_columns = 80
@@ -31,7 +34,7 @@ pub fn show(edit state: App) {
   ui.with_size((columns, rows) => {
     // Play waits while the field can't be seen, so that no charge is spent blindly.
     if columns < least_columns or rows < least_rows {
-      if state.is_unsaved { ui.styled_text([not_saved]) }
+      if state.is_unsaved() { ui.styled_text([not_saved]) }
       ui.text(
         "Please make the window at least {least_columns} by {least_rows}, or press q to quit."
       )
@@ -59,11 +62,14 @@ fn whole_screen(state: App) {
   } else if state.logbook_row is some(row) {
     ui.column(height: :fill, padding: (1, 0), () => {
       logbook_page.show(state.book, row)
+      if state.save_failure is some(failure) { why_unsaved(failure) }
       if state.question is some(question) { ask(state, question) }
       if not state.message.is_empty() { ui.text(state.message) }
     })
   } else {
-    ui.row(height: :fill, gap: 1, padding: (0, 1), () => {
+    // There's no margin below, as the longest reveal and question need every row.
+    ui.label("")
+    ui.row(height: :fill, gap: 1, () => {
       ui.canvas(width: :fixed(board.width), (edit frame) => board.draw(edit frame, state))
       ui.column(width: :fill, gap: 1, () => side_panel(state))
     })
@@ -77,8 +83,15 @@ fn title(state: App) {
     Run { text: " Passes Over the Paddy", style: Style { color: :green, bold: true } },
     Run { text: "   {state.level.name} field {state.number}, par {state.par}", style: muted },
     Run { text: if state.is_practice { ", practice " } else { " " } },
-    if state.is_unsaved { not_saved } else { Run { text: "" } },
+    if state.is_unsaved() { not_saved } else { Run { text: "" } },
   ])
+}
+
+fn why_unsaved(failure: Failure) {
+  ui.label("Not saved: {failure.reason}.", style: Style { color: :red, bold: true })
+  ui.with_size(height: :fixed(1), (columns, _) => {
+    ui.label(unicode.truncate_start(printf.replace_control_chars(Saves.place()), columns))
+  })
 }
 
 fn side_panel(state: App) {
@@ -97,11 +110,11 @@ fn side_panel(state: App) {
 fn ask(state: App, question: Question) {
   text = match question {
     :water => words.water_question(state.game)
-    :new_field => words.new_field_question(state.would_lose_passes(), state.is_unsaved)
-    :chosen_round if state.is_unsaved => "{words.saving_failed} Go to the chosen field anyway?"
+    :new_field => words.new_field_question(state.would_lose_passes(), state.is_unsaved())
+    :chosen_round if state.is_unsaved() => "{words.saving_failed} Go to the chosen field anyway?"
     :chosen_round => "Give up this field for the chosen one?"
     :drop_round => words.drop_question(state.chosen_round()?.field else panic("no round is chosen"))
-    :quit if state.is_unsaved => "{words.saving_failed} Quit, and lose what isn't saved?"
+    :quit if state.save_failure is some(failure) => words.quit_unsaved_question(failure)
     :quit => "Quit, and leave this field unwatered?"
   }
 

@@ -283,9 +283,18 @@ test "a small window is asked to grow, and play waits" {
 }
 
 test "a small window still says that a round isn't saved" {
-  var state = App { ..small_app(), is_unsaved: true }, session = ui.Session.new((30, 5))
+  var state = App { ..small_app(), save_failure: :full }, session = ui.Session.new((30, 5))
   frame = session.render((edit provider) => with ui.View = edit provider { show(edit state) })
   expect frame.text().contains("Not saved") and frame.text().contains("Please make the window")
+}
+
+test "q's question fits under the longest reveal, whatever the reason" {
+  var state = App.new(puzzle.deal(:nursery, 2))
+  won = screens.side_panel(type_keys(edit state, screens.mark_dry("C3 D3 C4 E4 D5") + "wy"))
+  failure = each(Failure.all)
+  state = App { ..state, save_failure: failure, question: :quit }
+  asking = screens.side_panel(type_keys(edit state, ""))
+  expect asking.starts_with(won) and asking.ends_with("{failure.reason[1..]}.")
 }
 
 test "the drone crosses its line from left to right, and leaves" {

@@ -3,6 +3,7 @@ import ./game { Game, Outcome, Refusal }
 import ./grid { Line }
 import ./logbook { Round, Stars }
 import ./puzzle { FieldId, Level }
+import ./save { Failure }
 
 pub const welcome = "Dryness spreads side to side from each blocked ditch ◆. Fly passes to count "
   + "the dry plots, mark them with x, and press w to water them.\n\nPress ? for the rules."
@@ -63,6 +64,10 @@ pub fn new_field_question(would_lose_passes: Bool, is_unsaved: Bool) -> Text {
   }
 
   text
+}
+
+pub fn quit_unsaved_question(failure: Failure) -> Text {
+  "{saving_failed} Quit, and lose what isn't saved?\n{capitalized(failure.reason)}."
 }
 
 pub fn drop_question(field: FieldId) -> Text {
