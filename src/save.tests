@@ -430,6 +430,11 @@ fn put_file_in_folders_place() {
   write_file(home_folder, "in the way")
 }
 
+fn put_folder_back() {
+  scenarios.remove_file(home_folder)
+  by_hand(() => io.rename("/home/ada/away", "/home/ada/.local/share/paddy"))
+}
+
 // Wins nursery 2 with one pass, of which only the pass is saved.
 fn win_unsaved() -> HostProcess {
   running = start("--field 2")
@@ -527,5 +532,99 @@ test "whatever stopped the latest save is named in full, even under the longest 
       )
     quit(running, "y")
     if other is some(game) { quit(game) }
+  })
+}
+
+// Each way to stop the game, short of killing it outright.
+table Stop     | exit_code: Int {
+  q            | 0
+  small_window | 0
+  ctrl_c       | 130
+  end_of_input | 130
+  hang_up      | 129
+  sigint       | 130
+  sigquit      | 131
+  sigterm      | 143
+}
+
+// Returns what the game said on standard error. It answers y if q asks.
+fn stop(running: HostProcess, how: Stop) -> Text {
+  match how {
+    :q => if press(running, "q").contains("y yes") and running.exit_code() is none {
+      running.type_text("y")
+    }
+    :small_window => {
+      running.resize(80, 23)
+      scenarios.wait(1s)
+      running.type_text("q")
+    }
+    :ctrl_c => running.type_text("\x03")
+    :end_of_input => running.close_input()
+    :hang_up => running.signal(:hup)
+    :sigint => running.signal(:int)
+    :sigquit => running.signal(:quit)
+    :sigterm => running.signal(:term)
+  }
+
+  expect running.wait_for_exit(5s) == how.exit_code
+  running.stderr()
+}
+
+// Starts a game just to read its list of rounds.
+fn saved_rounds() -> List<Text> {
+  running = start("")
+  listing = listed(rows(press(running, "l")))
+  quit(running, " q")
+  listing
+}
+
+test "a win that wasn't saved is saved on quitting, with no question" with scenarios {
+  on_a_machine(() => {
+    running = win_unsaved()
+    put_folder_back()
+    match each(none, Stop.ctrl_c, Stop.sigterm, Stop.hang_up, Stop.small_window) {
+      none => quit(running)
+      some(how) => _ = stop(running, how)
+    }
+
+    expect running.stderr() == "" and saved_rounds() == ["▸ nursery 2 won 1 9 0 ★★★ 3"]
+  })
+}
+
+test "y tries once more before quitting" with scenarios {
+  on_a_machine(() => {
+    running = win_unsaved()
+    expect press(running, "q").contains("Saving has failed. Quit")
+    put_folder_back()
+    quit(running, "y")
+    expect running.stderr() == "" and saved_rounds() == ["▸ nursery 2 won 1 9 0 ★★★ 3"]
+  })
+}
+
+test "if the last try fails, the game says what's lost, why and where" with scenarios {
+  on_a_machine(() => {
+    expect stop(win_unsaved(), each(:q, :ctrl_c))
+      == "paddy: your latest play wasn't saved, as a file is in the folder's place: {home_save}\n"
+
+    put_folder_back()
+    resumed = start("")
+    back = screen(resumed)
+    expect back.contains("nursery field 2,") and back.contains("11 of 12")
+    expect marks_on(back, 5) == "◆"
+    quit(resumed)
+  })
+}
+
+test "once q has saved, it goes on as if saving had never failed" with scenarios {
+  on_a_machine(() => {
+    running = start("--field 3")
+    put_file_in_folders_place()
+    expect rows(press(running, "wyl\ry" + fly("2")))[0].ends_with("practice Not saved")
+    put_folder_back()
+    asking = press(running, "q")
+    expect asking.contains("Quit, and leave this field unwatered?")
+    expect not asking.contains("Not saved")
+    kill(running)
+    expect saved_rounds() == ["▸ nursery 3 lost 0 7 0 ☆☆☆ 0"]
   })
 }
