@@ -56,6 +56,11 @@ pub fn handle(edit state: App, key: Key) {
     or (not was.is_unsaved() and state.book == was.book and Saves.store never called)
     or (last Saves.store(book) returned :stored and book == state.book)
 
+  // Before q warns that play would be lost, it has just tried to save it.
+  claim if was.question is none and state.question == :quit and state.is_unsaved() {
+    Saves.store(state.book) called
+  }
+
   // No key changes a closed round, or any round but the one that's being played or dropped.
   claim every field: FieldId {
     if (field != state.field_id() and not asks_to_drop(was, key, field))

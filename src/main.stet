@@ -38,6 +38,23 @@ fn run_on_screen(edit app: App) -> ui.Ending {
   ending
 }
 
+// Runs the game until it ends, and returns the exit code.
+fn run_game(edit app: App) -> u8 {
+  // However the screen is left, what's unsaved gets one more try, and isn't lost without a word.
+  claim after run_on_screen(left) returned _ { left.is_unsaved() == (App.save called) }
+  claim after run_on_screen(left) failed _ { left.is_unsaved() == (App.save called) }
+  claim not app.is_unsaved() or Log.line called
+
+  ending = run_on_screen(edit app) catch e {
+    return io.report(1, "paddy: can't use the terminal: {e}")
+  }
+
+  match ending {
+    :quit => 0
+    :interrupted => 130  // as a shell reports Ctrl-C
+  }
+}
+
 fn first_field(options: Options, book: Logbook) -> FieldId {
   level = options.level else :nursery
   if options.field is some(number) { return FieldId { level, number } }
@@ -63,12 +80,5 @@ pub fn main() -> u8 {
 
   first = first_field(options, book)
   var app = App.new(puzzle.deal(first.level, first.number), book)
-  ending = with Tenant = tenancy, Saves = SaveFile { path } { run_on_screen(edit app) } catch e {
-    return io.report(1, "paddy: can't use the terminal: {e}")
-  }
-
-  match ending {
-    :quit => 0
-    :interrupted => 130  // as a shell reports Ctrl-C
-  }
+  with Tenant = tenancy, Saves = SaveFile { path } { run_game(edit app) }
 }

@@ -628,3 +628,92 @@ test "once q has saved, it goes on as if saving had never failed" with scenarios
     expect saved_rounds() == ["▸ nursery 3 lost 0 7 0 ☆☆☆ 0"]
   })
 }
+
+fn clear_away(obstacle: Obstacle, other: HostProcess?) {
+  match obstacle {
+    :full_disk | :failing_disk => set_disk_fault(:ok)
+    :no_permission => main_host().edit_disk(disk => disk.denied = [])
+    :file_as_folder => put_folder_back()
+    :folder_as_save => by_hand(() => io.remove("/home/ada/.local/share/paddy/save"))
+    :no_locks => main_host().edit_disk(disk => disk.has_flock = true)
+    :running_game => quit(other else panic("no other game is running"))
+    :finished_game => scenarios.remove_file(home_save)
+  }
+}
+
+// Returns the save that these keys make on nursery 2 when nothing goes wrong.
+fn untroubled_save(keys: Str) -> List<u8> {
+  running = start("--save untroubled --field 2")
+  _ = press(running, keys)
+  kill(running)
+  read_file_bytes("untroubled") else panic("it wasn't saved")
+}
+
+test "however it's stopped, the game saves if it can, and otherwise says why not" with scenarios {
+  set_time_limit(120s)
+  on_a_machine(() => {
+    (how, obstacle) = (each(Stop.all), each(Obstacle.all))
+    main_host().edit_disk(disk => disk.denied = [home_lock])
+    running = start("--field 2")
+    expect press(running, "\rx").contains("Not saved")
+    main_host().edit_disk(disk => disk.denied = [])
+    other = obstruct(obstacle)
+
+    if each(true, false) {
+      clear_away(obstacle, other)
+      expect stop(running, how) == "" and read_file_bytes(home_save) == untroubled_save("\rx")
+    } else {
+      found = read_file_bytes(home_save)
+      expect stop(running, how)
+        == "paddy: your latest play wasn't saved, as {obstacle.reason}: {home_save}\n"
+      expect read_file_bytes(home_save) == found
+      clear_away(obstacle, other)
+    }
+  })
+}
+
+test "every kind of play is saved on stopping, whatever page or question is showing"
+    with scenarios {
+  set_time_limit(120s)
+  on_a_machine(() => {
+    how = each(Stop.all)
+    keys = each("\t\r", "u", "h?", "on", "ow", "ldy", "old", "oq", "wyl\ry\r", "wyn1")
+    running = start("--field 2")
+    _ = press(running, "\rx")
+    set_disk_fault(:full)
+    expect press(running, keys).contains("Not saved")
+    set_disk_fault(:ok)
+    if how is :q { _ = press(running, "--") }  // Go back to the field.
+    expect stop(running, how) == ""
+    expect read_file_bytes(home_save) == untroubled_save("\rx" + keys.trim_suffix("q"))
+  })
+}
+
+test "a signal loses no play, even if it comes during a save or during the last try"
+    with scenarios {
+  on_a_machine(() => {
+    running = start("--field 2")
+    is_last_try = each(true, false)
+    if is_last_try {
+      set_disk_fault(:full)
+      _ = press(running, "\r")
+    }
+
+    set_disk_fault(:slow(10ms), optional: true)
+    running.type_text(if is_last_try { "\x03" } else { "\r" })
+    scenarios.wait(1ms + 5ms * each(0..5))
+    running.signal(each(:term, :hup, :int))
+    expect running.wait_for_exit(5s) is not none and running.stderr() == ""
+    expect saved_rounds() == ["▸ nursery 2 open 1 9 0 -"]
+  })
+}
+
+test "with nothing unsaved, stopping writes nothing and says nothing" with scenarios {
+  on_a_machine(() => {
+    running = start("--field 2")
+    _ = press(running, each("", "\r", "wyl\r\r"))
+    changes = main_host().edit_disk(disk => disk.changes_tried)
+    expect stop(running, each(Stop.all)) == ""
+    expect main_host().edit_disk(disk => disk.changes_tried) == changes
+  })
+}
