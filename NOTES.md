@@ -27,6 +27,11 @@
     stars or runs.
 16. Unless the screen said "Not saved", a dropped round stays off the list, however the game stops,
     until my next pass, mark, hint or watering on its field.
+17. If saving would work when I quit, nothing that I played is lost, unless it was practice or the
+    game was killed outright.
+18. If the game ends with play unsaved, and wasn't killed outright, it says so and says why.
+19. No try at saving, on quitting or in a folder that's made again, overwrites rounds that another
+    game saved.
 
 ## Other rules that a player would notice
 - The number of dry plots in the whole field is never told. Patches may merge.
@@ -62,8 +67,11 @@
   asking for one resumes or practices one of them.
 - If the save can be read but nothing can be written beside it, the game starts, and says "Not saved"
   at the first change. Until it can write there, it can't keep a second game out.
-- After saving fails, it's tried again at each change to a round, even in practice, and on going to
-  another round.
+- After saving fails, it's tried again at each change to a round, even in practice, on going to
+  another round, at q, and once more as the game ends. A q that only closes a page or a question
+  doesn't try.
+- The last try takes as long as the disk needs, and only SIGKILL stops it. But a signal that finds
+  the game stuck in an earlier save kills it outright after 5 seconds.
 - The reason for a failed save is that of the latest try. An error that has no words of its own is
   "the system reported an error", or "the save can't be locked" if it came from taking the lock.
 - If another game has written the save meanwhile, as it could if the lock was removed, saving fails

@@ -72,6 +72,11 @@ The logbook then gives the reason and the save's path, and the question that `q`
 reason. The game never saves to a disk that has no file locks, as a network home folder may be, so
 name a place on another disk with `--save`.
 
+While the screen says "Not saved", `q` first tries to save, and warns only if that fails. The game
+tries once more as it ends, whether by `y`, Ctrl-C, `q` in a small window, SIGTERM or closing the
+terminal. If that fails too, it says on standard error that your latest play wasn't saved, with the
+reason and the path. The exit code is the same either way.
+
 ## What's proved
 The proofs are about what the game knows and keeps. How that's worded and drawn is only tested,
 except where noted. They don't rule out a crash.

@@ -123,6 +123,11 @@ pub fn App.new(dealt: Puzzle, take book: Logbook = Logbook.new()) -> App {
 
 pub fn App.field_id(self) -> FieldId { FieldId { level: @level, number: @number } }
 
+// Returns whether no page or question is open.
+pub fn App.is_showing_field(self) -> Bool {
+  not @is_help_open and @question is none and @logbook_row is none
+}
+
 // Returns the round that's chosen in the logbook, while that's open.
 pub fn App.chosen_round(self) -> Frozen<Round>? { @book.listed_at(try @logbook_row) }
 
@@ -165,6 +170,10 @@ pub fn App.keep_round(edit self) -> Bool {
 pub fn App.is_unsaved(self) -> Bool { @save_failure is not none }
 
 pub fn App.save(edit self) {
+  claim Saves.store.calls.size == 1
+  claim @is_unsaved() != (last Saves.store(book) returned :stored and book == @book)
+  claim self == App { ..old self, save_failure: @save_failure }
+
   @save_failure = match Saves.store(@book) {
     :stored => none
     :failed(failure) => failure

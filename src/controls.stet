@@ -91,6 +91,9 @@ pub fn handle(edit state: App, key: Key) {
     }
   }
 
+  // This comes first, so that if it works, q goes on as if saving had never failed.
+  if key == :char('q') and state.is_showing_field() and state.is_unsaved() { state.save() }
+
   before = state.round()
   is_dropping = state.question == :drop_round and key == :char('y')
   press(edit state, key)

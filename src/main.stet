@@ -5,6 +5,8 @@ import cli
 import io
 import screen_io { ScreenIo }
 import settings
+import sockets
+import system
 import terminal
 import extra/term_ui as ui
 import ./app { App }
@@ -45,14 +47,28 @@ fn run_game(edit app: App) -> u8 {
   claim after run_on_screen(left) failed _ { left.is_unsaved() == (App.save called) }
   claim not app.is_unsaved() or Log.line called
 
-  ending = run_on_screen(edit app) catch e {
-    return io.report(1, "paddy: can't use the terminal: {e}")
+  exit_code = exit_code_for(run_on_screen(edit app)) catch e {
+    io.report(1, "paddy: can't use the terminal: {e}")
   }
 
-  match ending {
-    :quit => 0
-    :interrupted => 130  // as a shell reports Ctrl-C
+  // A second signal, or an impatient Ctrl-C, mustn't cut the last try short.
+  if app.is_unsaved() {
+    sockets.ignore_signals([:term, :int, :hup, :quit], () => save_or_report(edit app))
   }
+
+  exit_code
+}
+
+table exit_code_for(ending: ui.Ending) -> u8 {
+  :quit        => 0
+  :interrupted => 130  // as a shell reports Ctrl-C
+}
+
+fn save_or_report(edit app: App) {
+  app.save()
+  failure = app.save_failure else return
+  message = "your latest play wasn't saved, as {failure.reason}: {Saves.place()}"
+  Log.line("paddy: {system.unquoted_line(message)}")
 }
 
 fn first_field(options: Options, book: Logbook) -> FieldId {
