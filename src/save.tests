@@ -717,3 +717,47 @@ test "with nothing unsaved, stopping writes nothing and says nothing" with scena
     expect main_host().edit_disk(disk => disk.changes_tried) == changes
   })
 }
+
+fn remove_folder() {
+  by_hand(() => io.remove_tree("/home/ada/.local/share/paddy"))
+}
+
+fn is_kept_out(arguments: Str = "") -> Bool {
+  ended = run_command(arguments)
+  ended.exit_code == 1 and ended.stderr.contains("in use")
+}
+
+test "a folder that's removed in play is made again, with every round and its lock" with scenarios {
+  on_a_machine(() => {
+    quit(start("--field 3"), "wyq")
+    first = start("--field 1")
+    _ = press(first, fly("1"))
+    remove_folder()
+    expect not press(first, fly("2")).contains("Not saved") and is_kept_out()
+    kill(first)
+
+    second = start("")
+    back = screen(second)
+    expect back.contains("nursery field 1,") and back.contains("10 of 12")
+    expect screens.Board.on(back).totals().map(total => total.count) == [1, 1]
+    expect listed(rows(press(second, "l")))
+      == ["▸ nursery 1 open 2 8 0 -", "nursery 3 lost 0 7 0 ☆☆☆ 0"]
+    quit(second, " q")
+  })
+}
+
+test "what another game saved in a folder that it made again is left alone" with scenarios {
+  on_a_machine(() => {
+    first = start("--field 1")
+    _ = press(first, fly("1"))
+    remove_folder()
+    quit(start("--level terrace --field 12"), fly("2") + "q")
+    saved = read_file_bytes(home_save)
+
+    expect press(first, fly("2")).contains("Not saved")
+    expect side_panel(press(first, "q")).ends_with("Another game has written the save.")
+    quit(first, "y")
+    expect read_file_bytes(home_save) == saved
+    expect saved_rounds() is [only] and only.starts_with("▸ terrace 12 open 1 ")
+  })
+}
