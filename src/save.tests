@@ -7,6 +7,7 @@ import server/scenarios {
   HostProcess, main_host, read_file_bytes, run_command, set_disk_fault, start_command, write_file,
 }
 import ./main as paddy
+import ./puzzle { FieldId }
 import ./screens { down, fly, mark_dry, rows, side_panel }
 
 const home_folder = "/home/ada/.local/share/paddy"
@@ -759,5 +760,78 @@ test "what another game saved in a folder that it made again is left alone" with
     quit(first, "y")
     expect read_file_bytes(home_save) == saved
     expect saved_rounds() is [only] and only.starts_with("▸ terrace 12 open 1 ")
+  })
+}
+
+test "whatever is taken away in play, the next change saves it all and keeps a second game out"
+    with scenarios {
+  on_a_machine(() => {
+    by_hand(() => {
+      io.make_folders("far/near")
+      file_details.make_symlink("far/near/mine", "link")
+      file_details.make_symlink("link", "link_to_link")
+      file_details.make_symlink("far/near", "linked_folder")
+    })
+
+    arguments = "--save {each("far/near/mine", "link", "link_to_link", "linked_folder/mine")}"
+    running = start("{arguments} --field 2")
+    _ = press(running, "\r")
+    gone: Path = each("far/near/mine", "far/near/mine.lock", "far/near", "far")
+    is_moved = each(true, false)
+    by_hand(() => if is_moved { io.rename(gone, "away") } else { io.remove_tree(gone) })
+
+    expect not press(running, "x").contains("Not saved")
+    expect read_file_bytes("far/near/mine") == untroubled_save("\rx") and is_kept_out(arguments)
+    quit(running)
+  })
+}
+
+type Player = Int where 0 <= it < 3
+
+// Two players' turns may be at the same time.
+type Turn = play(Player) | both_play(Player, Player) | leave(Player) | remove_folder | remove_lock
+
+fn saved_fields() -> List<FieldId> {
+  saved = read_file_bytes(home_save) else return []
+  book = save_format.decode(saved) else panic("the save is damaged")
+  book.rounds.map(round => round.field)
+}
+
+test "games that share a path never write over each other's rounds" (turns: List<Turn>)
+    with scenarios {
+  set_time_limit(120s)
+  on_a_machine(() => {
+    var games: List<HostProcess?> = [none, none, none]
+    for turn in turns.first_items(20) {
+      before = saved_fields()
+      players: List<Player> = match turn {
+        :play(one) => [one]
+        :both_play(one, other) => Set.of([one, other]).keys()
+        else => []
+      }
+
+      // Each player has a field of their own, and one who isn't playing tries to start.
+      for player in players {
+        match games[player] {
+          some(running) => running.type_text(" ")
+          none => games[player] = start_command("--field {player + 1}", has_terminal: true)
+        }
+      }
+
+      if turn is :leave(one) and games[one] is some(running) { _ = stop(running, :q) }
+      scenarios.wait(1s)
+      expect before.all(field => saved_fields().has(field))
+
+      for edit game in games {
+        if game?.exit_code() is not none { game = none }
+      }
+
+      if turn is :remove_folder { remove_folder() }
+      if turn is :remove_lock {
+        by_hand(() => io.remove("/home/ada/.local/share/paddy/save.lock"))
+      }
+    }
+
+    for running in games.filter_map(it => it) { kill(running) }
   })
 }
