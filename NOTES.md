@@ -74,7 +74,9 @@
   the game stuck in an earlier save kills it outright after 5 seconds.
 - The reason for a failed save is that of the latest try. An error that has no words of its own is
   "the system reported an error", or "the save can't be locked" if it came from taking the lock.
-- If another game has written the save meanwhile, as it could if the lock was removed, saving fails
-  and leaves that game's rounds alone.
+- If another game has written the save meanwhile, as it could if the lock or the folder was removed,
+  saving fails and leaves that game's rounds alone.
+- Each save takes the lock again if its file has gone. A folder that was moved away counts as
+  removed, and one that a link led to at the start is made again too.
 - An empty file is a damaged save, and not a missing one.
 - In a window smaller than 80 by 24, play waits, and q quits without asking.

@@ -40,18 +40,27 @@ pub type Trouble = unreadable(io.Error) | damaged | in_use
 
 pub data SaveFile { path: Path }
 
+// A lock, and which file it's on.
+type HeldLock { _lock: io.Lock, device: Int, inode: Int }
+
 // This game's hold on the save.
 pub type Tenancy {
-  lock: io.Lock?,
+  lock: HeldLock? = none,
+  // Where the path led at the start. A link can't be followed there once it's been removed.
+  folder: Path?,
   // Hashes of what it found there, and of all that it has tried to write.
   versions: Set<u64> = Set(),
 }
 
-pub shared port Tenant = Tenancy { has_lock, hold, knows, learn }
+pub shared port Tenant = Tenancy { has_lock_on, hold, first_folder, knows, learn }
 
-fn Tenancy.has_lock(self) -> Bool { @lock is not none }
+fn Tenancy.has_lock_on(self, file: io.Stat) -> Bool {
+  @lock is some(held) and held.device == file.device and held.inode == file.inode
+}
 
-fn Tenancy.hold(edit self, take lock: io.Lock) { @lock = lock }
+fn Tenancy.hold(edit self, take lock: HeldLock) { @lock = lock }
+
+fn Tenancy.first_folder(self) -> Path? { @folder }
 
 fn Tenancy.knows(self, version: u64) -> Bool { @versions.has(version) }
 
@@ -63,7 +72,7 @@ pub fn open(path: Path) -> (Tenancy, Logbook) {
   _ = exists(path) catch e { fail Trouble.unreadable(e) }
 
   // Where no lock can be made, play goes on as it does when saving fails.
-  var tenancy = Tenancy { lock: none }
+  var tenancy = Tenancy { folder: folder_of(path) catch _ { none } }
   _ = tenancy.hold(lock_beside(path)) catch e {
     if e is Failure(:held) { fail Trouble.in_use }
   }
@@ -77,10 +86,11 @@ pub fn open(path: Path) -> (Tenancy, Logbook) {
 
 // Each save puts a new file in the old one's place, so the lock is on another. Links are followed,
 // so that a save has one lock by any name.
-fn lock_beside(path: Path) -> io.Lock {
-  target = file_details.resolve_link(path)
-  if target.parent() is some(folder) { io.make_folders(folder) }
-  io.lock("{target}.lock", 0s) catch e {
+fn lock_name(path: Path) -> Path { "{file_details.resolve_link(path)}.lock" }
+
+fn lock_beside(path: Path) -> HeldLock {
+  if file_details.resolve_link(path).parent() is some(folder) { io.make_folders(folder) }
+  lock = io.lock(lock_name(path), 0s) catch e {
     fail match failure_for(e.reason) {
       _ if e.reason is :busy => Failure.held
       // A disk that has no locks may answer with any error.
@@ -88,6 +98,20 @@ fn lock_beside(path: Path) -> io.Lock {
       known => known
     }
   }
+
+  file = file_details.metadata_of(lock.file)
+  HeldLock { _lock: lock, device: file.device, inode: file.inode }
+}
+
+// A lock whose file has been removed or moved keeps nobody out, so it's taken again.
+fn hold_lock(path: Path) {
+  if io.stat(lock_name(path)) is some(file) and Tenant.has_lock_on(file) { return }
+  Tenant.hold(lock_beside(path))
+}
+
+// Returns the folder that the save is really in, if the path names one.
+fn folder_of(path: Path) -> Path? {
+  file_details.resolve_link(try file_details.resolve_link(path).parent())
 }
 
 // It fails if something else has the name, since reading a pipe or a device might never end.
@@ -120,7 +144,10 @@ pub SaveFile is Saves {
 }
 
 fn replace_save(path: Path, saved: [u8]) {
-  if not Tenant.has_lock() { Tenant.hold(lock_beside(path)) }
+  hold_lock(path) catch io.Error(e) {
+    io.make_folders(Tenant.first_folder() else fail e)
+    hold_lock(path)
+  }
 
   // Another game may have saved while there was no lock, or after someone removed it.
   if read(path) is some(found) and not Tenant.knows(xxh.xxh64(found)) { fail Failure.written }
