@@ -1,6 +1,7 @@
 // These tests start the real game again and again, on a simulated machine.
 import file_details
 import io
+import random
 import tasks
 import extra/tui
 import server/scenarios {
@@ -786,50 +787,36 @@ test "whatever is taken away in play, the next change saves it all and keeps a s
   })
 }
 
-type Player = Int where 0 <= it < 3
-
-// Two players' turns may be at the same time.
-type Turn = play(Player) | both_play(Player, Player) | leave(Player) | remove_folder | remove_lock
-
 fn saved_fields() -> List<FieldId> {
   saved = read_file_bytes(home_save) else return []
   book = save_format.decode(saved) else panic("the save is damaged")
   book.rounds.map(round => round.field)
 }
 
-test "games that share a path never write over each other's rounds" (turns: List<Turn>)
-    with scenarios {
+test "games that share a path never write over each other's rounds" (seed: Int) with scenarios {
   set_time_limit(120s)
   on_a_machine(() => {
-    var games: List<HostProcess?> = [none, none, none]
-    for turn in turns.first_items(20) {
-      before = saved_fields()
-      players: List<Player> = match turn {
-        :play(one) => [one]
-        :both_play(one, other) => Set.of([one, other]).keys()
-        else => []
+    var rng = random.new(seed), games: List<HostProcess?> = [none, none, none]
+    for _ in 0..40 {
+      match rng.below(6) {
+        0 => remove_folder()
+        1 => by_hand(() => io.remove("/home/ada/.local/share/paddy/save.lock"))
+        else => {}
       }
 
-      // Each player has a field of their own, and one who isn't playing tries to start.
-      for player in players {
-        match games[player] {
-          some(running) => running.type_text(" ")
+      // The players act at the same time, each on a field of their own.
+      before = saved_fields()
+      for player, game in copy games {
+        if rng.chance(0.4) { continue }
+        match game {
+          some(running) => running.type_text(if rng.chance(0.3) { "\x03" } else { " " })
           none => games[player] = start_command("--field {player + 1}", has_terminal: true)
         }
       }
 
-      if turn is :leave(one) and games[one] is some(running) { _ = stop(running, :q) }
       scenarios.wait(1s)
       expect before.all(field => saved_fields().has(field))
-
-      for edit game in games {
-        if game?.exit_code() is not none { game = none }
-      }
-
-      if turn is :remove_folder { remove_folder() }
-      if turn is :remove_lock {
-        by_hand(() => io.remove("/home/ada/.local/share/paddy/save.lock"))
-      }
+      games = games.map(game => if game?.exit_code() is none { game } else { none })
     }
 
     for running in games.filter_map(it => it) { kill(running) }
