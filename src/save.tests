@@ -822,3 +822,27 @@ test "games that share a path never write over each other's rounds" (seed: Int) 
     for running in games.filter_map(it => it) { kill(running) }
   })
 }
+
+fn is_there(path: Path) -> Bool {
+  main_host().run_function(() => (io.stat_no_follow(path) catch e { panic("{e}") }) is not none)
+}
+
+test "a path into a missing folder is refused, and a link to a missing file isn't" with scenarios {
+  on_a_machine(() => {
+    by_hand(() => file_details.make_symlink("gone/save", "link"))
+    path = each("nodir/", "link")
+    expect run_command("--save {path}") == scenarios.CommandResult {
+      exit_code: 1,
+      stderr: "paddy: the save's path leads into a missing folder: {path}\n",
+    }
+
+    expect not is_there("nodir") and not is_there("gone")
+
+    by_hand(() => io.make_folders("gone"))
+    quit(start("--save link"), "{down}q")
+    expect not is_there("gone/save")
+    quit(start("--save link"), "\rq")
+    expect is_there("gone/save")
+    by_hand(() => { expect io.stat_no_follow("link")?.kind == :link })
+  })
+}
