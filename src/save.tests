@@ -2,6 +2,7 @@
 import file_details
 import io
 import random
+import system
 import tasks
 import extra/tui
 import server/scenarios {
@@ -844,5 +845,47 @@ test "a path into a missing folder is refused, and a link to a missing file isn'
     quit(start("--save link"), "\rq")
     expect is_there("gone/save")
     by_hand(() => { expect io.stat_no_follow("link")?.kind == :link })
+  })
+}
+
+fn names_here() -> List<Text> {
+  main_host().run_function(() => {
+    entries = io.walk(".", _ => true) catch e { panic("{e}") }
+    entries.map(entry => entry.name)
+  })
+}
+
+test "on a sound disk, any path is either saved to, or refused with nothing made" with scenarios {
+  set_time_limit(120s)
+  on_a_machine(() => {
+    (top, middle, last) = (
+      each("real", "linked", "new", "dangling"),
+      each("", "/.", "/..", "/more", "/more/.."),
+      each("/mine", "", "/", "/.", "/.."),
+    )
+    is_by_link = each(false, true)
+    by_hand(() => {
+      io.make_folders("real")
+      file_details.make_symlink("real", "linked")
+      file_details.make_symlink("gone", "dangling")
+      file_details.make_symlink(system.any_path(top + middle + last), "link")
+    })
+
+    path: Text = if is_by_link { "link" } else { top + middle + last }
+    before = names_here()
+    running = start_command("--save {path} --field 2", has_terminal: true)
+    if running.wait_for_exit(1s) is some(exit_code) {
+      expect exit_code == 1 and names_here() == before
+      expect running.stderr().contains(path.replace("/./", "/"))  // as every Path is shown
+
+      // A name in plain folders is never refused, though some of them have yet to be made.
+      expect is_by_link or top == "dangling" or middle.ends_with("..") or last != "/mine"
+    } else {
+      expect not press(running, "\r").contains("Not saved")
+      quit(running)
+      again = start("--save {path}")
+      expect screen(again).contains("11 of 12")
+      quit(again)
+    }
   })
 }
