@@ -78,5 +78,7 @@
   saving fails and leaves that game's rounds alone.
 - Each save takes the lock again if its file has gone. A folder that was moved away counts as
   removed, and one that a link led to at the start is made again too.
+- A path is also refused at the start if it ends in `.` or `..`, has `..` after a missing folder, or
+  goes through a link to a missing folder. With a file in the folder's place, the game still starts.
 - An empty file is a damaged save, and not a missing one.
 - In a window smaller than 80 by 24, play waits, and q quits without asking.

@@ -67,7 +67,8 @@ hints that you took still count, so dropping a round doesn't recharge the batter
 The save is `~/.local/share/paddy/save`, or the file that you name with `--save PATH`. The game makes
 its folder, and an empty file beside it whose name ends in `.lock`. If you remove them in play, the
 next change makes them again and saves all your rounds. If the save can't be read, is damaged or is
-in use by another game, the game says which, exits with 1 and leaves it alone.
+in use by another game, the game says which, exits with 1 and leaves it alone. It also refuses,
+and makes nothing for, a path such as `nodir/` or a link that leads into a missing folder.
 
 If saving fails, play goes on, and the screen says "Not saved" until a later try saves everything.
 The logbook then gives the reason and the save's path, and the question that `q` asks gives the

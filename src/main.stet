@@ -89,6 +89,7 @@ pub fn main() -> u8 {
   (tenancy, book) = save.open(path) catch trouble {
     return io.report(1, match trouble {
       :unreadable(e) => "paddy: the save can't be read: {e}"
+      :no_folder => "paddy: the save's path leads into a missing folder: {path}"
       :in_use => "paddy: the save is in use by another game: {path}"
       :damaged => "paddy: the save is damaged: {path}"
     })

@@ -36,7 +36,7 @@ table failure_for(reason: FsError) -> Failure {
   else                    => :other
 }
 
-pub type Trouble = unreadable(io.Error) | damaged | in_use
+pub type Trouble = unreadable(io.Error) | no_folder | damaged | in_use
 
 pub data SaveFile { path: Path }
 
@@ -69,7 +69,8 @@ fn Tenancy.learn(edit self, version: u64) { @versions.add(version) }
 // Locks the save and returns its logbook, without changing it. It fails with a Trouble.
 pub fn open(path: Path) -> (Tenancy, Logbook) {
   // This comes first, so that no lock is left beside a folder or a device.
-  _ = exists(path) catch e { fail Trouble.unreadable(e) }
+  has_place = (exists(path) or can_make_file(path)) catch e { fail Trouble.unreadable(e) }
+  if not has_place { fail Trouble.no_folder }
 
   // Where no lock can be made, play goes on as it does when saving fails.
   var tenancy = Tenancy { folder: folder_of(path) catch _ { none } }
@@ -124,6 +125,26 @@ fn exists(path: Path) -> Bool {
   }
 }
 
+// Returns whether this missing file could be saved once its folders were made. A file that's in a
+// folder's place doesn't count against it, as saving says so until that's put right.
+fn can_make_file(path: Path) -> Bool {
+  target = file_details.resolve_link(path) catch e {
+    if e.reason is not :not_folder { return false }  // It's a link into a missing folder.
+    path
+  }
+
+  if target.name() is none or target.display().ends_with("/") { return false }
+
+  var above = target.parent()
+  while above is some(folder) and io.stat(folder) is none {
+    is_broken_link = io.exists(folder)
+    if is_broken_link or folder.display().ends_with("/..") { return false }
+    above = folder.parent()
+  }
+
+  true
+}
+
 fn read(path: Path) -> List<u8>? {
   if exists(path) { io.read(path) } else { none }
 }
@@ -145,6 +166,7 @@ pub SaveFile is Saves {
 
 fn replace_save(path: Path, saved: [u8]) {
   hold_lock(path) catch io.Error(e) {
+    // The path may have a link to a folder that's been removed.
     io.make_folders(Tenant.first_folder() else fail e)
     hold_lock(path)
   }

@@ -889,3 +889,15 @@ test "on a sound disk, any path is either saved to, or refused with nothing made
     }
   })
 }
+
+test "with a file in the folder's place the game starts, and saves once that's removed"
+    with scenarios {
+  on_a_machine(() => {
+    write_file("file", "in the way")
+    running = start("--save {each("file/mine", "file/more/mine")}")
+    expect press(running, "\rl").contains("a file is in the folder's place")
+    scenarios.remove_file("file")
+    expect not press(running, " h").contains("Not saved")
+    quit(running)
+  })
+}
