@@ -168,3 +168,16 @@ test "a drop neither recharges the battery nor wins back a star" {
   expect type_keys(edit state, "ldy {down}\r").contains("The battery is flat.")
   expect type_keys(edit state, mark_dry("C3 D3 C4 E4 D5") + "wy").contains("★☆☆ 1 star")
 }
+
+const still_count = "Its passes and hints will still count."
+
+test "d says that a pass or a hint will still count" {
+  var state = nursery(1)
+  expect rows(type_keys(edit state, "old"))[8] == "Drop nursery field 1 from the logbook?"
+  expect rows(type_keys(edit state, "  " + fly("1") + "ld"))[8]
+    == "Drop nursery field 1 from the logbook? {still_count}"
+
+  var hinted = nursery(3)
+  expect rows(type_keys(edit hinted, "hld"))[8]
+    == "Drop nursery field 3 from the logbook? {still_count}"
+}
