@@ -181,3 +181,34 @@ test "d says that a pass or a hint will still count" {
   expect rows(type_keys(edit hinted, "hld"))[8]
     == "Drop nursery field 3 from the logbook? {still_count}"
 }
+
+test "d warns exactly when coming back wouldn't be a fresh start, and that fits a full list" (
+  choices: List<u8>,
+  row: u8,
+  is_unsaved: Bool,
+) {
+  set_time_limit(120s)
+  number: FieldNumber = 999_999
+  keys = [down, screens.right, "\t", "x", "o", "X", "u", "\r", "h", "xldy "]
+  var chosen = nursery(number)
+  _ = type_keys(edit chosen, choices.first_items(6).map(it => keys[it % keys.size]).join(""))
+
+  // Any of 30 rounds may be the chosen one, and each of the others has a hint.
+  var book = Logbook.new()
+  above = row % 30
+  for at in reverse 0..30 {
+    other = Round { ..chosen.round(), field: FieldId { level: :nursery, number: at + 1 }, hints: 1 }
+    book.keep(if at == above { chosen.round() } else { other })
+  }
+
+  var state = App { ..nursery(1, book), save_failure: if is_unsaved { :written } else { none } }
+  asking = rows(type_keys(edit state, "l{down.repeat(above)}d")).join(" ")
+  _ = type_keys(edit state, "y")
+  back = nursery(number, state.book)
+  is_fresh = back.game == nursery(number).game and back.hints_taken == 0
+  expect asking.contains("▸ nursery {number} open")
+    and asking.ends_with(
+      "Drop nursery field {number} from the logbook? {if is_fresh { "" } else { "{still_count} " }}"
+        + "y yes other keys go back"
+    )
+}
