@@ -1,9 +1,9 @@
 # Notes
 
 ## Open questions about the spec
-- Should a dropped round's passes and hints be forgotten too? The ticket throws away only its marks,
-  so here they still count if I play that field again. Otherwise I could drop a round to recharge the
-  battery, against rule 6, or win three stars with what its passes and hints had told me.
+- Should quitting make the save again, if it was removed after my last change? "With nothing
+  unsaved, quitting writes nothing", so here it doesn't, and my rounds stay removed. Rule 17 could be
+  read the other way, but then quitting would undo a removal that I may have meant.
 
 ## Rules that must always hold
 1. Every pass tells me the exact number of dry plots along its whole line.

@@ -62,7 +62,8 @@ The logbook has each level's wins, stars and runs of wins, and lists the rounds.
 To be rid of an open round, choose it in the logbook and press `d`, then `y`. It leaves the list,
 loses its marks, and is neither a win nor a loss. You can still play that field by its number, and
 it's listed again from your next pass, mark, hint or watering there. Any passes that you flew and
-hints that you took still count, so dropping a round doesn't recharge the battery.
+hints that you took still count, so dropping a round doesn't recharge the battery. The question says
+so if the round has either.
 
 The save is `~/.local/share/paddy/save`, or the file that you name with `--save PATH`. The game makes
 its folder, and an empty file beside it whose name ends in `.lock`. If you remove them in play, the

@@ -116,7 +116,7 @@ test "d asks first, and any key but y goes back to the list" {
   _ = type_keys(edit state, "l{down}")
   listing = copy state
   expect rows(type_keys(edit state, "d"))[9..]
-    == ["Drop nursery field 1 from the logbook?", "y yes other keys go back"]
+    == ["Drop nursery field 1 from the logbook? {still_count}", "y yes other keys go back"]
   _ = type_keys(edit state, each("\r", "n", "d", "Y", "q", "\x1by", up))
   expect state == listing
 }

@@ -113,7 +113,7 @@ fn ask(state: App, question: Question) {
     :new_field => words.new_field_question(state.would_lose_passes(), state.is_unsaved())
     :chosen_round if state.is_unsaved() => "{words.saving_failed} Go to the chosen field anyway?"
     :chosen_round => "Give up this field for the chosen one?"
-    :drop_round => words.drop_question(state.chosen_round()?.field else panic("no round is chosen"))
+    :drop_round => words.drop_question(state.chosen_round()?.value else panic("no round is chosen"))
     :quit if state.save_failure is some(failure) => words.quit_unsaved_question(failure)
     :quit => "Quit, and leave this field unwatered?"
   }

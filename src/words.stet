@@ -2,7 +2,7 @@
 import ./game { Game, Outcome, Refusal }
 import ./grid { Line }
 import ./logbook { Round, Stars }
-import ./puzzle { FieldId, Level }
+import ./puzzle { Level }
 import ./save { Failure }
 
 pub const welcome = "Dryness spreads side to side from each blocked ditch ◆. Fly passes to count "
@@ -70,8 +70,10 @@ pub fn quit_unsaved_question(failure: Failure) -> Text {
   "{saving_failed} Quit, and lose what isn't saved?\n{capitalized(failure.reason)}."
 }
 
-pub fn drop_question(field: FieldId) -> Text {
-  "Drop {field.level.name} field {field.number} from the logbook?"
+pub fn drop_question(round: Round) -> Text {
+  question = "Drop {round.field.level.name} field {round.field.number} from the logbook?"
+  if round.passes() == 0 and round.hints == 0 { return question }
+  "{question} Its passes and hints will still count."
 }
 
 pub table outcome(seen: Outcome) -> Str {
