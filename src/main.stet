@@ -8,6 +8,7 @@ import settings
 import sockets
 import system
 import terminal
+import unix { SignalKind }
 import extra/term_ui as ui
 import ./app { App }
 import ./logbook { Logbook }
@@ -24,44 +25,45 @@ data Options {
 
 Options is cli.Cli { level as "--level", save as "--save PATH" }
 
-// How long the program has to finish after a signal such as SIGTERM.
+// How long the screen has to close after a signal such as SIGTERM.
 const time_to_stop = 5s
 
-// Takes over the terminal, runs the view until it ends, and then puts the terminal back.
-fn run_on_screen(edit app: App) -> ui.Ending {
+// Takes over the terminal, runs the view until it ends, and then puts the terminal back. Returns
+// the exit code, and any signal that stopped it.
+fn run_on_screen(edit app: App) -> (u8, SignalKind?) {
   (ending, received) = terminal.full_screen(time_to_stop, screen => with ScreenIo = screen.io() {
     ui.run(edit app, (edit draft, edit provider) => with ui.View = edit provider {
       view.show(edit draft)
     })
-  })
+  }) catch e {
+    return (io.report(1, "paddy: can't use the terminal: {e}"), none)
+  }
 
-  // If a signal stopped the program, it exits by that signal once main has returned.
-  if received is some(signal) { Signals.exit_with_signal(signal) }
-  ending
+  match ending {
+    :quit => (0, received)
+    :interrupted => (130, received)  // as a shell reports Ctrl-C
+  }
 }
 
 // Runs the game until it ends, and returns the exit code.
 fn run_game(edit app: App) -> u8 {
   // However the screen is left, what's unsaved gets one more try, and isn't lost without a word.
   claim after run_on_screen(left) returned _ { left.is_unsaved() == (App.save called) }
-  claim after run_on_screen(left) failed _ { left.is_unsaved() == (App.save called) }
   claim not app.is_unsaved() or Log.line called
 
-  exit_code = exit_code_for(run_on_screen(edit app)) catch e {
-    io.report(1, "paddy: can't use the terminal: {e}")
-  }
+  // Asking to exit by a signal starts a countdown, which a slow disk could outlast.
+  claim after Signals.exit_with_signal(_) returned _ { App.save never called }
+
+  (exit_code, received) = run_on_screen(edit app)
 
   // A second signal, or an impatient Ctrl-C, mustn't cut the last try short.
   if app.is_unsaved() {
     sockets.ignore_signals([:term, :int, :hup, :quit], () => save_or_report(edit app))
   }
 
+  // If a signal stopped the program, it exits by that signal once main has returned.
+  if received is some(signal) { Signals.exit_with_signal(signal) }
   exit_code
-}
-
-table exit_code_for(ending: ui.Ending) -> u8 {
-  :quit        => 0
-  :interrupted => 130  // as a shell reports Ctrl-C
 }
 
 fn save_or_report(edit app: App) {

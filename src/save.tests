@@ -901,3 +901,15 @@ test "with a file in the folder's place the game starts, and saves once that's r
     quit(running)
   })
 }
+
+test "the last try after a signal has all the time that a slow disk needs" with scenarios {
+  on_a_machine(() => {
+    running = win_unsaved()
+    put_folder_back()
+    set_disk_fault(:slow(10s))
+    running.signal(:term)
+    expect running.wait_for_exit(10m) == 143 and running.stderr() == ""
+    set_disk_fault(:ok)
+    expect saved_rounds() == ["▸ nursery 2 won 1 9 0 ★★★ 3"]
+  })
+}
