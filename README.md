@@ -35,7 +35,8 @@ It needs a terminal of at least 80 by 24.
     tmp/main --level terrace --field 12   # the field above
 
 The levels are nursery (5 by 5), terrace, valley and delta (8 by 8). Par is the number of passes
-that following the hints would take.
+that following the hints would take. Two numbers can happen to deal the same field, and still count
+as separate fields.
 
 | Key | What it does |
 |-|-|
