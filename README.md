@@ -109,6 +109,9 @@ except where noted. They don't rule out a crash.
 - After every key, the round is kept as it stands, unless it's practice or you haven't touched it.
 - After every change to the logbook, either the game was told that saving worked, or it has
   "Not saved" to show.
+- `q` warns of unsaved play only if it has just tried to save it. However the screen is then left, the
+  game tries once more if "Not saved" stands, and not otherwise. If it still stands, the game writes
+  a line to standard error. That each signal gets that far, and what the line says, are only tested.
 - A save that the game wrote reads back as the same logbook, as long as its bytes are intact.
 - An open round comes back exactly, with its passes, battery, marks, undo history and count of
   hints, as long as its number still deals the same field.
@@ -157,6 +160,8 @@ except where noted. They don't rule out a crash.
 - The file itself: that a kill or a power cut loses nothing that was shown, that a damaged or
   unreadable save is refused and left alone, and that a second game is kept out. Most of these tests
   run the whole game on a simulated machine.
+- That a removed folder or lock is made again, that no save overwrites another game's rounds, that a
+  path is either saved to or refused, and that each kind of failure is given its own reason.
 - Which round the game starts on, that each number goes on dealing the same field, and that a save
   from before rounds could be dropped still loads.
 - The logbook's page and its keys, where the choice goes after a drop, the stars in the reveal, the
