@@ -4,52 +4,18 @@ import io
 import random
 import system
 import tasks
-import extra/tui
 import server/scenarios {
   HostProcess, main_host, read_file_bytes, run_command, set_disk_fault, start_command, write_file,
 }
-import ./main as paddy
-import ./puzzle { FieldId }
-import ./screens { down, fly, mark_dry, rows, side_panel }
-
-const home_folder = "/home/ada/.local/share/paddy"
-const home_save = "{home_folder}/save"
-const home_lock = "{home_save}.lock"
-
-const escape = "\x1b"
-
-fn on_a_machine(story: fn()) {
-  scenarios.run(paddy.main, autostart: false, settings: ["HOME=/home/ada"], story)
+import ./machine {
+  Stop, by_hand, home_lock, home_save, is_kept_out, kill, on_a_machine, press, quit, saved_fields,
+  saved_rounds, screen, start, stop, untroubled_save,
 }
-
-fn screen(running: HostProcess) -> Text {
-  var pane = tui.Pane.new(80, 24, 0)
-  _ = pane.push(running.terminal_output().bytes)
-  pane.frame(0).text()
+import ./obstacles {
+  Obstacle, clear_away, obstruct, put_file_in_folders_place, put_folder_back, remove_folder,
+  win_unsaved,
 }
-
-fn start(arguments: Str) -> HostProcess {
-  running = start_command(arguments, has_terminal: true)
-  expect scenarios.becomes_true(5s, () => screen(running).contains("Battery"))
-  running
-}
-
-// Types the keys, and returns the screen once the drone has left it.
-fn press(running: HostProcess, keys: Str) -> Text {
-  running.type_text(keys)
-  scenarios.wait(1s)
-  screen(running)
-}
-
-fn quit(running: HostProcess, keys: Str = "q") {
-  running.type_text(keys)
-  expect running.wait_for_exit(5s) == 0
-}
-
-fn kill(running: HostProcess) {
-  running.signal(:kill)
-  expect running.wait_for_exit(5s) is not none
-}
+import ./screens { charges_on, down, escape, fly, listed, mark_dry, marks_on, rows, side_panel }
 
 test "a round comes back after a kill, with its undo history and its hints" with scenarios {
   on_a_machine(() => {
@@ -291,10 +257,6 @@ test "whenever the game or the power stops, what the screen showed comes back" w
   })
 }
 
-fn charges_on(shown: Str) -> Int {
-  side_panel(shown).words().get(1)?.to_int() else panic("no battery in {shown}")
-}
-
 test "a dropped round stays off the list over a kill, until its field is played again"
     with scenarios {
   on_a_machine(() => {
@@ -325,19 +287,6 @@ test "a dropped round stays off the list over a kill, until its field is played 
     expect rows(press(one, "l"))[2] == "nursery 2 of 2 6 2 2"
     quit(one, " q")
   })
-}
-
-// Returns the rows of the logbook's list, from those of the screen.
-fn listed(shown: [Text]) -> List<Text> {
-  end = shown.find_where(row => row.starts_with("Not saved:")) else shown.size - 1
-  copy shown[7..end]
-}
-
-// Returns the ditches and marks on the board, in reading order.
-fn marks_on(shown: Str, side: Int) -> Text {
-  board = screens.Board.on(shown)
-  symbols = screens.places(side).map(place => board.plot_text(place).char_list()[1])
-  symbols.filter(symbol => symbol is '◆' | 'x' | '~').map(symbol => "{symbol}").join("")
 }
 
 test "once every round is dropped, the logbook stays empty" with scenarios {
@@ -423,31 +372,6 @@ test "whenever the game or the power stops, a drop that was shown lasts, and ref
   })
 }
 
-// Does something to the machine's files, as the player might from another window.
-fn by_hand(work: fn() fails io.Error) {
-  main_host().run_function(() => work() catch e { panic("{e}") })
-}
-
-fn put_file_in_folders_place() {
-  by_hand(() => io.rename("/home/ada/.local/share/paddy", "/home/ada/away"))
-  write_file(home_folder, "in the way")
-}
-
-fn put_folder_back() {
-  scenarios.remove_file(home_folder)
-  by_hand(() => io.rename("/home/ada/away", "/home/ada/.local/share/paddy"))
-}
-
-// Wins nursery 2 with one pass, of which only the pass is saved.
-fn win_unsaved() -> HostProcess {
-  running = start("--field 2")
-  _ = press(running, fly("1"))
-  put_file_in_folders_place()
-  won = press(running, mark_dry("C3 D3 C4 E4 D5") + "wy")
-  expect won.contains("3 stars") and won.contains("Not saved")
-  running
-}
-
 test "the logbook and q say that a file is in the folder's place, and the reveal still fits"
     with scenarios {
   on_a_machine(() => {
@@ -485,35 +409,6 @@ test "a disk with no locks is told from a full one, even with a long path and a 
   })
 }
 
-// What can stop a save, and what the player has to be told of it.
-table Obstacle   | reason: Str {
-  full_disk      | "the disk is full"
-  failing_disk   | "the system reported an error"
-  no_permission  | "permission is denied"
-  file_as_folder | "a file is in the folder's place"
-  folder_as_save | "something else is in the save's place"
-  no_locks       | "the save can't be locked"
-  running_game   | "another game has the save"
-  finished_game  | "another game has written the save"
-}
-
-// Returns the other game, if it leaves one running.
-fn obstruct(obstacle: Obstacle) -> HostProcess? {
-  if obstacle is :no_locks | :running_game | :finished_game { scenarios.remove_file(home_lock) }
-  match obstacle {
-    :full_disk => set_disk_fault(:full, optional: true)
-    :failing_disk => set_disk_fault(:error, optional: true, checks_next_run: false)
-    :no_permission => main_host().edit_disk(disk => disk.denied = [home_save, home_lock])
-    :file_as_folder => put_file_in_folders_place()
-    :folder_as_save => by_hand(() => io.make_folders("/home/ada/.local/share/paddy/save"))
-    :no_locks => main_host().edit_disk(disk => disk.has_flock = false)
-    :running_game => return start("")
-    :finished_game => quit(start("--level terrace --field 12"), "\rq")
-  }
-
-  none
-}
-
 test "whatever stopped the latest save is named in full, even under the longest reveal"
     with scenarios {
   on_a_machine(() => {
@@ -536,49 +431,6 @@ test "whatever stopped the latest save is named in full, even under the longest 
     quit(running, "y")
     if other is some(game) { quit(game) }
   })
-}
-
-// Each way to stop the game, short of killing it outright.
-table Stop     | exit_code: Int {
-  q            | 0
-  small_window | 0
-  ctrl_c       | 130
-  end_of_input | 130
-  hang_up      | 129
-  sigint       | 130
-  sigquit      | 131
-  sigterm      | 143
-}
-
-// Returns what the game said on standard error. It answers y if q asks.
-fn stop(running: HostProcess, how: Stop) -> Text {
-  match how {
-    :q => if press(running, "q").contains("y yes") and running.exit_code() is none {
-      running.type_text("y")
-    }
-    :small_window => {
-      running.resize(80, 23)
-      scenarios.wait(1s)
-      running.type_text("q")
-    }
-    :ctrl_c => running.type_text("\x03")
-    :end_of_input => running.close_input()
-    :hang_up => running.signal(:hup)
-    :sigint => running.signal(:int)
-    :sigquit => running.signal(:quit)
-    :sigterm => running.signal(:term)
-  }
-
-  expect running.wait_for_exit(5s) == how.exit_code
-  running.stderr()
-}
-
-// Starts a game just to read its list of rounds.
-fn saved_rounds() -> List<Text> {
-  running = start("")
-  listing = listed(rows(press(running, "l")))
-  quit(running, " q")
-  listing
 }
 
 test "a win that wasn't saved is saved on quitting, with no question" with scenarios {
@@ -630,26 +482,6 @@ test "once q has saved, it goes on as if saving had never failed" with scenarios
     kill(running)
     expect saved_rounds() == ["▸ nursery 3 lost 0 7 0 ☆☆☆ 0"]
   })
-}
-
-fn clear_away(obstacle: Obstacle, other: HostProcess?) {
-  match obstacle {
-    :full_disk | :failing_disk => set_disk_fault(:ok)
-    :no_permission => main_host().edit_disk(disk => disk.denied = [])
-    :file_as_folder => put_folder_back()
-    :folder_as_save => by_hand(() => io.remove("/home/ada/.local/share/paddy/save"))
-    :no_locks => main_host().edit_disk(disk => disk.has_flock = true)
-    :running_game => quit(other else panic("no other game is running"))
-    :finished_game => scenarios.remove_file(home_save)
-  }
-}
-
-// Returns the save that these keys make on nursery 2 when nothing goes wrong.
-fn untroubled_save(keys: Str) -> List<u8> {
-  running = start("--save untroubled --field 2")
-  _ = press(running, keys)
-  kill(running)
-  read_file_bytes("untroubled") else panic("it wasn't saved")
 }
 
 test "however it's stopped, the game saves if it can, and otherwise says why not" with scenarios {
@@ -721,15 +553,6 @@ test "with nothing unsaved, stopping writes nothing and says nothing" with scena
   })
 }
 
-fn remove_folder() {
-  by_hand(() => io.remove_tree("/home/ada/.local/share/paddy"))
-}
-
-fn is_kept_out(arguments: Str = "") -> Bool {
-  ended = run_command(arguments)
-  ended.exit_code == 1 and ended.stderr.contains("in use")
-}
-
 test "a folder that's removed in play is made again, with every round and its lock" with scenarios {
   on_a_machine(() => {
     quit(start("--field 3"), "wyq")
@@ -786,12 +609,6 @@ test "whatever is taken away in play, the next change saves it all and keeps a s
     expect read_file_bytes("far/near/mine") == untroubled_save("\rx") and is_kept_out(arguments)
     quit(running)
   })
-}
-
-fn saved_fields() -> List<FieldId> {
-  saved = read_file_bytes(home_save) else return []
-  book = save_format.decode(saved) else panic("the save is damaged")
-  book.rounds.map(round => round.field)
 }
 
 test "games that share a path never write over each other's rounds" (seed: Int) with scenarios {

@@ -14,6 +14,7 @@ pub const up = "\x1b[A"
 pub const down = "\x1b[B"
 pub const right = "\x1b[C"
 pub const left = "\x1b[D"
+pub const escape = "\x1b"
 
 // Stands in for the save, in tests that are about something else.
 pub data NoFile {}
@@ -76,6 +77,16 @@ pub fn side_panel(screen: Str) -> Text {
 // Returns the lines that aren't blank, with one space between words.
 pub fn rows(screen: Str) -> List<Text> {
   screen.lines().filter(line => not line.is_blank()).map(line => line.words().list().join(" "))
+}
+
+pub fn charges_on(shown: Str) -> Int {
+  side_panel(shown).words().get(1)?.to_int() else panic("no battery in {shown}")
+}
+
+// Returns the rows of the logbook's list, from those of the screen.
+pub fn listed(shown: [Text]) -> List<Text> {
+  end = shown.find_where(row => row.starts_with("Not saved:")) else shown.size - 1
+  copy shown[7..end]
 }
 
 // A plot's row and column, counting from 0.
@@ -151,4 +162,11 @@ fn Board.places_beside(self, x: Int, y: Int, direction: Direction) -> List<Place
       :rising => plot_x - joint_x == 2 * (y - plot_y)
     }
   })
+}
+
+// Returns the ditches and marks on the board, in reading order.
+pub fn marks_on(shown: Str, side: Int) -> Text {
+  board = Board.on(shown)
+  symbols = places(side).map(place => board.plot_text(place).char_list()[1])
+  symbols.filter(symbol => symbol is '◆' | 'x' | '~').map(symbol => "{symbol}").join("")
 }
