@@ -1,18 +1,21 @@
 // Lets tests start and stop the real game again and again, on a simulated machine.
 import io
 import extra/tui
-import server/scenarios { HostProcess, main_host, read_file_bytes, run_command, start_command }
+import server/scenarios {
+  HostProcess, main_host, read_file_bytes, run_command, set_disk_fault, start_command,
+}
 import ./main as paddy
 import ./puzzle { FieldId }
 import ./save_format
 import ./screens { listed, rows }
 
-pub const home_folder = "/home/ada/.local/share/paddy"
+pub const home = "/home/ada"
+pub const home_folder = "{home}/.local/share/paddy"
 pub const home_save = "{home_folder}/save"
 pub const home_lock = "{home_save}.lock"
 
 pub fn on_a_machine(story: fn()) {
-  scenarios.run(paddy.main, autostart: false, settings: ["HOME=/home/ada"], story)
+  scenarios.run(paddy.main, autostart: false, settings: ["HOME={home}"], story)
 }
 
 pub fn screen(running: HostProcess) -> Text {
@@ -27,9 +30,10 @@ pub fn start(arguments: Str) -> HostProcess {
   running
 }
 
-pub fn is_kept_out(arguments: Str = "") -> Bool {
-  ended = run_command(arguments)
-  ended.exit_code == 1 and ended.stderr.contains("in use")
+// Returns whether another game on this save is refused, and told which save is in use.
+pub fn is_kept_out(save: Str = home_save) -> Bool {
+  ended = run_command(if save == home_save { "" } else { "--save {save}" })
+  ended.exit_code == 1 and ended.stderr.contains("in use") and ended.stderr.contains(save)
 }
 
 // Types the keys, and returns the screen once the drone has left it.
@@ -47,6 +51,21 @@ pub fn quit(running: HostProcess, keys: Str = "q") {
 pub fn kill(running: HostProcess) {
   running.signal(:kill)
   expect running.wait_for_exit(5s) is not none
+}
+
+// Plays while the disk is slow or about to fail, and then kills the game or cuts the power. Returns
+// what the screen showed last.
+pub fn crash_during(running: HostProcess, play: fn()) -> Text {
+  set_disk_fault(
+    each(:slow(10ms), :error_after(each(0..6))),
+    optional: true,
+    checks_next_run: false,
+  )
+  play()
+  shown = screen(running)
+  if each(true, false) { kill(running) } else { scenarios.power_loss() }
+  set_disk_fault(:ok)
+  shown
 }
 
 // Each way to stop the game, short of killing it outright.

@@ -1,7 +1,8 @@
 // Lets tests make saving fail on a simulated machine, and let it work again.
 import io
+import system { any_path }
 import server/scenarios { HostProcess, main_host, set_disk_fault, write_file }
-import ./machine { by_hand, home_folder, home_lock, home_save, press, quit, start }
+import ./machine { by_hand, home, home_folder, home_lock, home_save, press, quit, start }
 import ./screens { fly, mark_dry }
 
 // What can stop a save, and what the player has to be told of it.
@@ -24,7 +25,7 @@ pub fn obstruct(obstacle: Obstacle) -> HostProcess? {
     :failing_disk => set_disk_fault(:error, optional: true, checks_next_run: false)
     :no_permission => main_host().edit_disk(disk => disk.denied = [home_save, home_lock])
     :file_as_folder => put_file_in_folders_place()
-    :folder_as_save => by_hand(() => io.make_folders("/home/ada/.local/share/paddy/save"))
+    :folder_as_save => by_hand(() => io.make_folders(any_path(home_save)))
     :no_locks => main_host().edit_disk(disk => disk.has_flock = false)
     :running_game => return start("")
     :finished_game => quit(start("--level terrace --field 12"), "\rq")
@@ -38,26 +39,26 @@ pub fn clear_away(obstacle: Obstacle, other: HostProcess?) {
     :full_disk | :failing_disk => set_disk_fault(:ok)
     :no_permission => main_host().edit_disk(disk => disk.denied = [])
     :file_as_folder => put_folder_back()
-    :folder_as_save => by_hand(() => io.remove("/home/ada/.local/share/paddy/save"))
+    :folder_as_save => by_hand(() => io.remove(any_path(home_save)))
     :no_locks => main_host().edit_disk(disk => disk.has_flock = true)
     :running_game => quit(other else panic("no other game is running"))
     :finished_game => scenarios.remove_file(home_save)
   }
 }
 
+const hiding_place = "{home}/away"
+
 pub fn put_file_in_folders_place() {
-  by_hand(() => io.rename("/home/ada/.local/share/paddy", "/home/ada/away"))
+  by_hand(() => io.rename(any_path(home_folder), any_path(hiding_place)))
   write_file(home_folder, "in the way")
 }
 
 pub fn put_folder_back() {
   scenarios.remove_file(home_folder)
-  by_hand(() => io.rename("/home/ada/away", "/home/ada/.local/share/paddy"))
+  by_hand(() => io.rename(any_path(hiding_place), any_path(home_folder)))
 }
 
-pub fn remove_folder() {
-  by_hand(() => io.remove_tree("/home/ada/.local/share/paddy"))
-}
+pub fn remove_folder() { by_hand(() => io.remove_tree(any_path(home_folder))) }
 
 // Wins nursery 2 with one pass, of which only the pass is saved.
 pub fn win_unsaved() -> HostProcess {

@@ -2,14 +2,14 @@
 import file_details
 import io
 import random
-import system
+import system { any_path }
 import tasks
 import server/scenarios {
   HostProcess, main_host, read_file_bytes, run_command, set_disk_fault, start_command, write_file,
 }
 import ./machine {
-  Stop, by_hand, home_lock, home_save, is_kept_out, kill, on_a_machine, press, quit, saved_fields,
-  saved_rounds, screen, start, stop, untroubled_save,
+  Stop, by_hand, crash_during, home_lock, home_save, is_kept_out, kill, on_a_machine, press, quit,
+  saved_fields, saved_rounds, screen, start, stop, untroubled_save,
 }
 import ./obstacles {
   Obstacle, clear_away, obstruct, put_file_in_folders_place, put_folder_back, remove_folder,
@@ -180,18 +180,11 @@ test "every page says that a round isn't saved, even after leaving that round" w
 
 test "a second game is refused until the first is killed, by any name for the save" with scenarios {
   on_a_machine(() => {
-    main_host()
-      .run_function(() => file_details.make_symlink("mine", "link") catch _ { panic("no link") })
+    by_hand(() => file_details.make_symlink("mine", "link"))
     first = start("--save {each("mine", "link")} --field 1")
     _ = press(first, each("", "\r"))
     saved = read_file_bytes("mine")
-    for name in ["mine", "./mine", "link"] {
-      ended = run_command("--save {name}")
-      expect ended.exit_code == 1
-        and ended.stderr.contains("in use")
-        and ended.stderr.contains(name)
-    }
-
+    for name in ["mine", "./mine", "link"] { expect is_kept_out(name) }
     expect read_file_bytes("mine") == saved
     quit(start("--save other"))
     kill(first)
@@ -217,7 +210,7 @@ test "a game that couldn't make its lock plays on, and takes it when it can" wit
     expect press(first, "\r").contains("Not saved")
     main_host().edit_disk(disk => disk.denied = [])
     expect not press(first, "h").contains("Not saved")
-    expect run_command("--save mine").stderr.contains("in use")
+    expect is_kept_out("mine")
     quit(first)
   })
 }
@@ -237,19 +230,13 @@ test "a game whose lock was removed doesn't write over what another has saved" w
 test "whenever the game or the power stops, what the screen showed comes back" with scenarios {
   on_a_machine(() => {
     first = start("--field 1")
-    set_disk_fault(
-      each(:slow(10ms), :error_after(each(0..6))),
-      optional: true,
-      checks_next_run: false,
-    )
-    first.type_text("\r")
-    scenarios.wait(15ms)
-    first.type_text("{down}\r")
-    scenarios.wait(5ms * each(0..8))
-    shown = screen(first)
-    if each(true, false) { kill(first) } else { scenarios.power_loss() }
+    shown = crash_during(first, () => {
+      first.type_text("\r")
+      scenarios.wait(15ms)
+      first.type_text("{down}\r")
+      scenarios.wait(5ms * each(0..8))
+    })
 
-    set_disk_fault(:ok)
     second = start("--field 1")
     expect charges_on(screen(second)) >= 10
     expect shown.contains("Not saved") or charges_on(screen(second)) <= charges_on(shown)
@@ -352,17 +339,11 @@ test "whenever the game or the power stops, a drop that was shown lasts, and ref
   on_a_machine(() => {
     first = start("--field 1")
     _ = press(first, "\rxld")
-    set_disk_fault(
-      each(:slow(10ms), :error_after(each(0..6))),
-      optional: true,
-      checks_next_run: false,
-    )
-    first.type_text("y")
-    scenarios.wait(each(5ms * each(0..8), 1s))
-    shown = screen(first)
-    if each(true, false) { kill(first) } else { scenarios.power_loss() }
+    shown = crash_during(first, () => {
+      first.type_text("y")
+      scenarios.wait(each(5ms * each(0..8), 1s))
+    })
 
-    set_disk_fault(:ok)
     second = start("--field 1")
     back = screen(second)
     is_dropped = press(second, "l").contains("The logbook is empty.")
@@ -598,15 +579,15 @@ test "whatever is taken away in play, the next change saves it all and keeps a s
       file_details.make_symlink("far/near", "linked_folder")
     })
 
-    arguments = "--save {each("far/near/mine", "link", "link_to_link", "linked_folder/mine")}"
-    running = start("{arguments} --field 2")
+    path = each("far/near/mine", "link", "link_to_link", "linked_folder/mine")
+    running = start("--save {path} --field 2")
     _ = press(running, "\r")
     gone: Path = each("far/near/mine", "far/near/mine.lock", "far/near", "far")
     is_moved = each(true, false)
     by_hand(() => if is_moved { io.rename(gone, "away") } else { io.remove_tree(gone) })
 
     expect not press(running, "x").contains("Not saved")
-    expect read_file_bytes("far/near/mine") == untroubled_save("\rx") and is_kept_out(arguments)
+    expect read_file_bytes("far/near/mine") == untroubled_save("\rx") and is_kept_out(path)
     quit(running)
   })
 }
@@ -618,7 +599,7 @@ test "games that share a path never write over each other's rounds" (seed: Int) 
     for _ in 0..40 {
       match rng.below(6) {
         0 => remove_folder()
-        1 => by_hand(() => io.remove("/home/ada/.local/share/paddy/save.lock"))
+        1 => by_hand(() => io.remove(any_path(home_lock)))
         else => {}
       }
 
@@ -685,7 +666,7 @@ test "on a sound disk, any path is either saved to, or refused with nothing made
       io.make_folders("real")
       file_details.make_symlink("real", "linked")
       file_details.make_symlink("gone", "dangling")
-      file_details.make_symlink(system.any_path(top + middle + last), "link")
+      file_details.make_symlink(any_path(top + middle + last), "link")
     })
 
     path: Text = if is_by_link { "link" } else { top + middle + last }
