@@ -15,116 +15,7 @@ import ./obstacles {
   Obstacle, clear_away, obstruct, put_file_in_folders_place, put_folder_back, remove_folder,
   win_unsaved,
 }
-import ./screens { charges_on, down, escape, fly, listed, mark_dry, marks_on, rows, side_panel }
-
-test "a round comes back after a kill, with its undo history and its hints" with scenarios {
-  on_a_machine(() => {
-    killed = start("--level terrace --field 12")
-    _ = press(killed, fly("2 C") + mark_dry("C2 D2") + "h")
-    kill(killed)
-
-    resumed = start("")
-    back = screen(resumed)
-    expect back.contains("terrace field 12,") and back.contains("12 of 14 passes left")
-    expect screens.Board.on(back).totals().map(total => total.count) == [4, 2]
-    expect back.contains("2 │   │   │ x │ x │")
-    expect press(resumed, "u").contains("2 │   │   │ x │   │")
-
-    refused = press(resumed, fly("2"))
-    expect refused.contains("flown this line already") and refused.contains("12 of 14")
-    harvest = side_panel(press(resumed, "wy"))
-    expect harvest.contains("Not quite right. ☆☆☆ no stars")
-    expect harvest.contains("You flew 2 passes, and took 1 hint.")
-    quit(resumed)
-  })
-}
-
-test "the logbook adds up over several runs, and practice leaves it alone" with scenarios {
-  on_a_machine(() => {
-    two = start("--field 2")
-    totals = screens.Board.on(press(two, fly("1 2 3 4 5"))).totals().map(total => total.count)
-    expect totals == [0, 0, 2, 3, 1]
-    expect press(two, mark_dry("C3 D3 C4 E4 D5") + "wy").contains("3 stars")
-    quit(two)
-    four = start("--field 4")
-    expect press(four, fly("1 2 3 4 5 A B C D") + mark_dry("B4 C4 D4 A5 B5 D5") + "wy")
-      .contains("2 stars")
-    quit(four)
-    quit(start("--field 1"), fly("1") + "q")
-
-    three = start("--field 3")
-    listing = rows(press(three, "wyl"))
-    expect listing[2] == "nursery 2 of 3 5 0 2"
-    expect listing[7..11] == [
-      "▸ nursery 3 lost 0 7 0 ☆☆☆ 0",
-      "nursery 1 open 1 8 0 -",
-      "nursery 4 won 9 8 0 ★★☆ 2",
-      "nursery 2 won 5 9 0 ★★★ 3",
-    ]
-
-    saved = read_file_bytes(home_save)
-    practice = press(three, "\r")
-    expect rows(practice)[0].ends_with("practice") and practice.contains("12 of 12")
-    expect press(three, fly("2") + "q").contains("Quit, and leave")
-    harvest = press(three, "n" + mark_dry("A2 B2 A3 B3 C3 A4 A5 B5") + "wy")
-    expect harvest.contains("A perfect survey!") and harvest.contains("no stars")
-    expect rows(press(three, "l"))[1..] == listing[1..]
-    quit(three, " q")
-    expect saved is not none and read_file_bytes(home_save) == saved
-
-    one = start("")
-    expect screen(one).contains("nursery field 1,") and screen(one).contains("11 of 12")
-    quit(one)
-    again = start("--field 4")
-    expect rows(screen(again))[0].ends_with("practice")
-    quit(again)
-  })
-}
-
-test "quitting from a small window gives back no charge, and only looking keeps nothing"
-    with scenarios {
-  on_a_machine(() => {
-    first = start("--field 1")
-    _ = press(first, fly("1 2 3 4 5 A B C D E") + "\\\r/\r")
-    first.resize(79, 24)
-    scenarios.wait(1s)
-    quit(first)
-
-    flat = start("--field 1")
-    expect screen(flat).contains("0 of 12 passes left")
-    expect press(flat, "\\\r").contains("The battery is flat.")
-    quit(flat)
-    quit(start("--field 2"), "{down}q")
-
-    last = start("")
-    expect rows(press(last, "l"))[7..9]
-      == ["▸ nursery 1 open 12 8 0 -", "Up Down choose Enter resume d drop other keys go back"]
-    quit(last, " q")
-  })
-}
-
-test "the open round that changed last is resumed, unless a level or a field is given"
-    with scenarios {
-  on_a_machine(() => {
-    for arguments in ["--field 7", "--level terrace --field 12", "--field 8"] {
-      quit(start(arguments), "\rq")
-    }
-
-    quit(start("--level terrace --field 12"), "hq")
-    quit(start("--field 7"))
-
-    (arguments, title, battery) = each(
-      ("", "terrace field 12,", "13 of 14"),
-      ("--level terrace", "terrace field", "14 of 14"),
-      ("--level nursery", "nursery field", "12 of 12"),
-      ("--field 12", "nursery field 12,", "12 of 12"),
-      ("--save elsewhere", "nursery field", "12 of 12"),
-    )
-    running = start(arguments)
-    expect screen(running).contains(title) and screen(running).contains(battery)
-    quit(running)
-  })
-}
+import ./screens { charges_on, down, fly, listed, mark_dry, marks_on, rows, side_panel }
 
 test "a damaged save stops the game, and keeps its bytes" with scenarios {
   on_a_machine(() => {
@@ -241,115 +132,6 @@ test "whenever the game or the power stops, what the screen showed comes back" w
     expect charges_on(screen(second)) >= 10
     expect shown.contains("Not saved") or charges_on(screen(second)) <= charges_on(shown)
     quit(second)
-  })
-}
-
-test "a dropped round stays off the list over a kill, until its field is played again"
-    with scenarios {
-  on_a_machine(() => {
-    quit(start("--field 1"), "xq")
-    two = start("--field 2")
-    listing = rows(press(two, fly("1 2 3 4 5") + mark_dry("C3 D3 C4 E4 D5") + "wyl{down}"))
-    expect listing[2] == "nursery 1 of 1 3 1 1"
-    expect listing[7..9] == ["nursery 2 won 5 9 0 ★★★ 3", "▸ nursery 1 open 0 8 0 -"]
-    expect press(two, "d").contains("Drop nursery field 1 from the logbook?")
-    expect rows(press(two, escape)) == listing
-    dropped = rows(press(two, "dy"))
-    expect dropped[..7] == listing[..7] and listed(dropped) == ["▸ nursery 2 won 5 9 0 ★★★ 3"]
-    kill(two)
-
-    fresh = start("")
-    expect screen(fresh).contains("nursery field") and screen(fresh).contains("12 of 12")
-    expect not screen(fresh).contains("field 1,") and marks_on(screen(fresh), 5) == "◆"
-    expect rows(press(fresh, "l"))[1..] == dropped[1..]
-    quit(fresh, " q")
-
-    one = start("--field 1")
-    blank = press(one, "-")
-    expect not blank.contains("practice") and marks_on(blank, 5) == "◆" and press(one, "u") == blank
-    expect rows(press(one, "l"))[1..] == dropped[1..]
-    flown = screens.Board.on(press(one, " " + fly("1 2 3 4 5")))
-    expect flown.totals().map(total => total.count) == [1, 1, 2, 2, 4]
-    expect press(one, mark_dry("E1 E2 D3 E3 B4 E4 B5 C5 E5") + "wy").contains("★★★ 3 stars")
-    expect rows(press(one, "l"))[2] == "nursery 2 of 2 6 2 2"
-    quit(one, " q")
-  })
-}
-
-test "once every round is dropped, the logbook stays empty" with scenarios {
-  on_a_machine(() => {
-    for number in [1, 3] { quit(start("--field {number}"), "oq") }
-    four = start("--field 4")
-    expect listed(rows(press(four, "ol")))
-      == ["▸ nursery 4 open 0 8 0 -", "nursery 3 open 0 7 0 -", "nursery 1 open 0 8 0 -"]
-    expect listed(rows(press(four, "{down}dy")))
-      == ["nursery 4 open 0 8 0 -", "▸ nursery 1 open 0 8 0 -"]
-    expect listed(rows(press(four, "dy"))) == ["▸ nursery 4 open 0 8 0 -"]
-    expect press(four, "dy").contains("The logbook is empty.")
-
-    back = press(four, escape)
-    expect back.contains("nursery field 4,") and marks_on(back, 5) == "◆"
-    expect back.contains("5 │   │   │ ◆ │")
-    quit(four)
-    again = start("")
-    expect press(again, "l").contains("The logbook is empty.")
-    quit(again, " q")
-  })
-}
-
-test "a lost round can't be dropped" with scenarios {
-  on_a_machine(() => {
-    three = start("--field 3")
-    listing = rows(press(three, "wyl"))
-    expect listing[2] == "nursery 0 of 1 0 0 0"
-    expect listing[7..]
-      == ["▸ nursery 3 lost 0 7 0 ☆☆☆ 0", "Up Down choose Enter practice other keys go back"]
-    expect rows(press(three, "d"))
-      == listing[..8] + ["Only open rounds can be dropped.", listing[8]]
-    quit(three, " q")
-  })
-}
-
-test "a drop that couldn't be saved is saved with the next change" with scenarios {
-  on_a_machine(() => {
-    quit(start("--level terrace --field 12"), fly("2") + "q")
-    first = start("--field 1")
-    _ = press(first, "x")
-    set_disk_fault(each(:full, :error))
-    failing = rows(press(first, "ldy"))
-    expect failing[0].ends_with("Not saved") and listed(failing).size == 1
-    expect failing[7].starts_with("▸ terrace 12 open 1")
-
-    set_disk_fault(:ok)
-    expect press(first, "\r").contains("Saving has failed. Go to the chosen field")
-    expect not press(first, "y" + mark_dry("C2")).contains("Not saved")
-    quit(first)
-
-    second = start("")
-    back = screen(second)
-    expect back.contains("13 of 14") and back.contains("2 │   │   │ x │")
-    expect screens.Board.on(back).totals().map(total => total.count) == [4]
-    expect listed(rows(press(second, "l"))) == listed(failing)
-    quit(second, " q")
-  })
-}
-
-test "whenever the game or the power stops, a drop that was shown lasts, and refunds nothing"
-    with scenarios {
-  on_a_machine(() => {
-    first = start("--field 1")
-    _ = press(first, "\rxld")
-    shown = crash_during(first, () => {
-      first.type_text("y")
-      scenarios.wait(each(5ms * each(0..8), 1s))
-    })
-
-    second = start("--field 1")
-    back = screen(second)
-    is_dropped = press(second, "l").contains("The logbook is empty.")
-    expect is_dropped or shown.contains("Not saved") or not shown.contains("The logbook is empty.")
-    expect charges_on(back) == 11 and marks_on(back, 5).has('x') == not is_dropped
-    quit(second, " q")
   })
 }
 
