@@ -129,3 +129,7 @@ pub fn untroubled_save(keys: Str) -> List<u8> {
 pub fn by_hand(work: fn() fails io.Error) {
   main_host().run_function(() => work() catch e { panic("{e}") })
 }
+
+pub fn is_there(path: Path) -> Bool {
+  main_host().run_function(() => (io.stat_no_follow(path) catch e { panic("{e}") }) is not none)
+}

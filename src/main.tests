@@ -94,3 +94,16 @@ test "while saving fails, q quits only if it's confirmed" {
   Stdin.after(3s, " qy")
   expect main() == 0 and Stdout.out.contains("Backspace")
 }
+
+test "a disk that has become read-only is named in the logbook, by q and on standard error" {
+  run_as_written()
+  Env.arguments = ["--field", "1", "--save", "mine"]
+  for _ in ["the pass", "q", "the last try"] { Disk.draft.answer_next(:failed(:read_only)) }
+  Stdin.after(1s, "\rl")
+  Stdin.after(2s, " q")
+  Stdin.after(3s, "y")
+  expect main() == 0
+  expect Stdout.out.contains("Not saved: the disk is read-only.")
+  expect Stdout.out.contains("The disk is read-only.")
+  expect Log.lines == ["paddy: your latest play wasn't saved, as the disk is read-only: mine"]
+}

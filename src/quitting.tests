@@ -1,11 +1,13 @@
 // What each way of stopping the game saves, and what it says.
+import system { any_path }
 import server/scenarios { main_host, read_file_bytes, set_disk_fault }
 import ./machine {
-  Stop, home_lock, home_save, kill, on_a_machine, press, quit, saved_rounds, screen, start, stop,
-  untroubled_save,
+  Stop, home_folder, home_lock, home_save, is_there, kill, on_a_machine, press, quit, saved_rounds,
+  screen, start, stop, untroubled_save,
 }
 import ./obstacles {
-  Obstacle, clear_away, obstruct, put_file_in_folders_place, put_folder_back, win_unsaved,
+  Obstacle, clear_away, obstruct, put_file_in_folders_place, put_folder_back, remove_folder,
+  win_unsaved,
 }
 import ./screens { fly, marks_on, rows }
 
@@ -138,5 +140,29 @@ test "the last try after a signal has all the time that a slow disk needs" with 
     expect running.wait_for_exit(10m) == 143 and running.stderr() == ""
     set_disk_fault(:ok)
     expect saved_rounds() == ["▸ nursery 2 won 1 9 0 ★★★ 3"]
+  })
+}
+
+test "a q that only closes a page or a question doesn't try to save" with scenarios {
+  on_a_machine(() => {
+    running = start("--field 1")
+    put_file_in_folders_place()
+    _ = press(running, fly("1"))
+    put_folder_back()
+    back = press(running, each("l", "?", "w", "n") + "q")
+    expect back.contains("Enter fly") and back.contains("Not saved")
+    expect read_file_bytes(home_save) is none
+    quit(running)
+    expect saved_rounds() == ["▸ nursery 1 open 1 8 0 -"]
+  })
+}
+
+test "quitting doesn't make a save again that was removed after the last change" with scenarios {
+  on_a_machine(() => {
+    running = start("--field 1")
+    _ = press(running, fly("1"))
+    remove_folder()
+    quit(running)
+    expect running.stderr() == "" and not is_there(any_path(home_folder))
   })
 }

@@ -1,7 +1,7 @@
 // Which round the game starts on, and what comes back with it and is in the logbook.
 import server/scenarios { read_file_bytes }
 import ./machine { home_save, kill, on_a_machine, press, quit, screen, start }
-import ./screens { down, fly, mark_dry, rows, side_panel }
+import ./screens { down, fly, listed, mark_dry, rows, side_panel }
 
 test "a round comes back after a kill, with its undo history and its hints" with scenarios {
   on_a_machine(() => {
@@ -109,5 +109,49 @@ test "the open round that changed last is resumed, unless a level or a field is 
     running = start(arguments)
     expect screen(running).contains(title) and screen(running).contains(battery)
     quit(running)
+  })
+}
+
+test "a hint that was showing doesn't come back with its round, and counts again" with scenarios {
+  on_a_machine(() => {
+    running = start("--field 1")
+    hinted = side_panel(press(running, "h"))
+    expect hinted.contains("▸ ─ row 1") and hinted.contains("I can't get any more")
+    expect side_panel(press(running, "l\r"))
+      .ends_with("not flown Here's your round, as you left it. Press ? for the rules.")
+    expect side_panel(press(running, "h")) == hinted
+    expect listed(rows(press(running, "l"))) == ["▸ nursery 1 open 0 8 2 -"]
+    quit(running, " q")
+  })
+}
+
+test "undo moves a round up the logbook, unless there was nothing to undo" with scenarios {
+  on_a_machine(() => {
+    for number in [1, 2] { quit(start("--field {number}"), "oq") }
+    two_above_one: List<Text> = ["▸ nursery 2 open 0 9 0 -", "nursery 1 open 0 8 0 -"]
+    one = start("--field 1")
+    expect listed(rows(press(one, "l"))) == two_above_one
+    expect listed(rows(press(one, " ul"))) == ["▸ nursery 1 open 0 8 0 -", "nursery 2 open 0 9 0 -"]
+    quit(one, " q")
+
+    quit(start("--field 2"), "uq")
+    again = start("--field 1")
+    expect listed(rows(press(again, "ul"))) == two_above_one
+    quit(again, " q")
+  })
+}
+
+test "two numbers that deal the same field count as separate fields" with scenarios {
+  on_a_machine(() => {
+    quit(start("--field 31"), "wyq")
+    twin = start("--field 148")
+    expect not screen(twin).contains("practice")
+    expect press(twin, mark_dry("A2 A3 A4 B4 B5") + "wy").contains("★★★ 3 stars")
+    listing = rows(press(twin, "l"))
+    expect listing[2] == "nursery 1 of 2 3 1 1"
+    expect listed(listing) is [won, lost]
+      and won.starts_with("▸ nursery 148 won")
+      and lost.starts_with("nursery 31 lost")
+    quit(twin, " q")
   })
 }

@@ -3,7 +3,7 @@ import server/scenarios { main_host, read_file_bytes, run_command, set_disk_faul
 import ./machine {
   crash_during, home_lock, home_save, kill, on_a_machine, press, quit, screen, start,
 }
-import ./obstacles { Obstacle, obstruct, win_unsaved }
+import ./obstacles { Obstacle, obstruct, put_file_in_folders_place, put_folder_back, win_unsaved }
 import ./screens { charges_on, down, fly, mark_dry, rows, side_panel }
 
 test "a damaged save stops the game, and keeps its bytes" with scenarios {
@@ -133,5 +133,23 @@ test "whatever stopped the latest save is named in full, even under the longest 
       )
     quit(running, "y")
     if other is some(game) { quit(game) }
+  })
+}
+
+test "a warning is about saving while that fails, and then about the practice round"
+    with scenarios {
+  on_a_machine(() => {
+    running = start("--field 3")
+    put_file_in_folders_place()
+    _ = press(running, "wyl\ry" + fly("2"))
+    expect side_panel(press(running, "n")).contains("Saving has failed. Go to a new field anyway?")
+    expect press(running, " l\r").contains("Saving has failed. Go to the chosen field anyway?")
+
+    expect press(running, "  ").contains("Not saved")
+    put_folder_back()
+    expect not press(running, mark_dry("A2")).contains("Not saved")
+    expect press(running, "n").contains("Give up this field for a new one?")
+    expect press(running, " l\r").contains("Give up this field for the chosen one?")
+    quit(running, "  qy")
   })
 }

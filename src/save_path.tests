@@ -4,14 +4,10 @@ import io
 import system { any_path }
 import server/scenarios { main_host, read_file_bytes, run_command, start_command, write_file }
 import ./machine {
-  by_hand, is_kept_out, kill, on_a_machine, press, quit, screen, start, untroubled_save,
+  by_hand, is_kept_out, is_there, kill, on_a_machine, press, quit, screen, start, untroubled_save,
 }
 import ./obstacles { remove_folder }
 import ./screens { down, fly, listed, rows }
-
-fn is_there(path: Path) -> Bool {
-  main_host().run_function(() => (io.stat_no_follow(path) catch e { panic("{e}") }) is not none)
-}
 
 fn names_here() -> List<Text> {
   main_host().run_function(() => {

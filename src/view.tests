@@ -45,6 +45,13 @@ test "Enter flies the aimed line, until the battery is flat" {
   expect screen_after("\r\t\r\t\r\t\r{down}\r\t\r{down}\r").contains("The battery is flat.")
 }
 
+test "a corner plot is a diagonal by itself, and costs a charge" {
+  var state = App.new(puzzle.deal(:nursery, 1))
+  panel = screens.side_panel(type_keys(edit state, "{down}{right}".repeat(4) + "/\r"))
+  expect panel.contains("Corner E5 has 1 dry plot.") and panel.contains("corner E5 0 of 1 dry")
+  expect panel.contains("11 of 12 passes left")
+}
+
 test "flown diagonals leave their tracks on the banks" {
   screen = screen_after("\\\r{right}/\r|").lines()[3..8].map(line => line.char_list())
   joints = [0, 2, 4].map(y => "{screen[y][4]}{screen[y][8]}{screen[y][12]}")
