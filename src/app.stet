@@ -6,12 +6,10 @@ import ./grid { Direction, Line, Plot, Side }
 import ./hint { Hint }
 import ./logbook { Logbook, Round, State, Stars }
 import ./moves { Moves }
+import ./page { Page }
 import ./puzzle { FieldId, FieldNumber, Level, Puzzle }
 import ./save { Failure, Saves }
 import ./words
-
-// Something that has to be answered before play goes on.
-pub type Question = water | new_field | chosen_round | drop_round | quit
 
 pub data App {
   game: Game,
@@ -27,10 +25,7 @@ pub data App {
   cursor: Plot = 0,
   direction: Direction = :row,
   message: Text = "",
-  question: Question? = none,
-  is_help_open: Bool = false,
-  // The chosen row of the logbook's list, while that's open.
-  logbook_row: Size? = none,
+  page: Page = :field(none),
   hint: Hint? = none,
   hints_taken: Size = 0,
   // The plots that the drone has yet to be drawn over. The total is known already, so play goes on.
@@ -123,14 +118,6 @@ pub fn App.new(dealt: Puzzle, take book: Logbook = Logbook.new()) -> App {
 
 pub fn App.field_id(self) -> FieldId { FieldId { level: @level, number: @number } }
 
-// Returns whether no page or question is open.
-pub fn App.is_showing_field(self) -> Bool {
-  not @is_help_open and @question is none and @logbook_row is none
-}
-
-// Returns the round that's chosen in the logbook, while that's open.
-pub fn App.chosen_round(self) -> Frozen<Round>? { @book.listed_at(try @logbook_row) }
-
 // Returns this round as the logbook would keep it.
 pub fn App.round(self) -> Round {
   claim @is_described_by(result) and result.par == @par
@@ -181,13 +168,12 @@ pub fn App.save(edit self) {
   }
 }
 
-// Drops the chosen round. The choice moves to the one that was below it, or else to the one above.
-pub fn App.drop_chosen(edit self) {
-  (some(row), some(chosen)) = (@logbook_row, @chosen_round()) else return
-  if not chosen.is_open() { return }
-  @book.drop_round(chosen.field)
-  if row > 0 and @chosen_round() is none { @logbook_row = row - 1 }
-  if chosen.field == @field_id() {
+// Drops this field's round if it's open, with its marks and hint if it's the one being played.
+pub fn App.drop_round(edit self, dropped: FieldId) {
+  kept = @book.round_on(dropped) else return
+  if not kept.is_open() { return }
+  @book.drop_round(dropped)
+  if dropped == @field_id() {
     @game.clear_marks()
     @hint = none
   }

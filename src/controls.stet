@@ -1,7 +1,9 @@
 // What each key does.
 import extra/term_ui as ui
 import extra/tui { Event, Key }
-import ./app { App, Question }
+import ./app { App }
+import ./logbook { Round }
+import ./page { FieldQuestion, RoundQuestion }
 import ./puzzle { FieldId, FieldNumber, Level }
 import ./save { Saves }
 import ./words
@@ -19,13 +21,15 @@ pub table key_in(event: Event) -> Key? {
 }
 
 spec fn asks_for_new_field(state: App, key: Key) -> Bool {
-  not state.is_help_open and state.question == :new_field and key is :enter | :char('1'..='4')
+  state.page is :field(some(:new_field)) and key is :enter | :char('1'..='4')
 }
 
 spec fn asks_for_listed_field(state: App, key: Key) -> Bool {
-  state.chosen_round() is not none and not state.is_help_open and match state.question {
-    none => key == :enter and not state.would_lose_passes()
-    some(question) => question == :chosen_round and key == :char('y')
+  match state.page {
+    :logbook(row, none) =>
+      key == :enter and state.book.listed_at(row) is not none and not state.would_lose_passes()
+    :logbook(_, some(:go_to(_))) => key == :char('y')
+    else => false
   }
 }
 
@@ -34,11 +38,10 @@ spec fn asks_for_field(state: App, key: Key) -> Bool {
 }
 
 spec fn asks_to_drop(state: App, key: Key, field: FieldId) -> Bool {
-  not state.is_help_open
-    and state.question == :drop_round
+  state.page is :logbook(_, some(:drop_round(asked)))
     and key == :char('y')
-    and state.chosen_round() is some(round)
-    and round.field == field
+    and asked.field == field
+    and state.book.round_on(field) is some(round)
     and round.state is :open(_)
 }
 
@@ -57,7 +60,7 @@ pub fn handle(edit state: App, key: Key) {
     or (last Saves.store(book) returned :stored and book == state.book)
 
   // Before q warns that play would be lost, it has just tried to save it.
-  claim if was.question is none and state.question == :quit and state.is_unsaved() {
+  claim if state.page is :field(some(:quit)) and state.is_unsaved() {
     Saves.store(state.book) called
   }
 
@@ -92,10 +95,10 @@ pub fn handle(edit state: App, key: Key) {
   }
 
   // This comes first, so that if it works, q goes on as if saving had never failed.
-  if key == :char('q') and state.is_showing_field() and state.is_unsaved() { state.save() }
+  if key == :char('q') and state.page is :field(none) and state.is_unsaved() { state.save() }
 
   before = state.round()
-  is_dropping = state.question == :drop_round and key == :char('y')
+  is_dropping = state.page is :logbook(_, some(:drop_round(_))) and key == :char('y')
   press(edit state, key)
 
   // Practice isn't kept, but a change to it is another chance to save the other rounds.
@@ -106,7 +109,7 @@ pub fn handle(edit state: App, key: Key) {
 
 pub fn press(edit state: App, key: Key) {
   spec was = old state
-  spec is_playing = not was.is_help_open and was.question is none and was.logbook_row is none
+  spec is_playing = was.page is :field(none)
   spec is_dealing = asks_for_field(was, key)
 
   // The cursor stays in the field, and a hint is never left showing once it's out of date.
@@ -124,9 +127,15 @@ pub fn press(edit state: App, key: Key) {
       and state.is_practice == was.is_practice)
   claim state.save_failure == was.save_failure
 
+  // A question in the logbook is about the round that's chosen there.
+  claim if state.page is :logbook(row, some(:go_to(asked) | :drop_round(asked))) {
+    state.book.listed_at(row) == asked
+  }
+
   // Only a drop that the player has agreed to changes the logbook, and it keeps the round in step.
-  claim if was.chosen_round() is some(chosen) and asks_to_drop(was, key, chosen.field) {
-    state.book.is_after_drop(was.book, chosen.field) and (state.is_kept() or not was.is_kept())
+  claim if was.page is :logbook(_, some(:drop_round(asked)))
+      and asks_to_drop(was, key, asked.field) {
+    state.book.is_after_drop(was.book, asked.field) and (state.is_kept() or not was.is_kept())
   } else {
     state.book == was.book
   }
@@ -164,7 +173,7 @@ pub fn press(edit state: App, key: Key) {
 
   // The field is watered only once the player agrees to it, and with the marks as they were.
   claim if state.game.is_watered and not was.game.is_watered {
-    was.question == :water and key == :char('y') and state.game.marks == was.game.marks
+    was.page is :field(some(:water)) and key == :char('y') and state.game.marks == was.game.marks
   }
 
   before = copy state.game
@@ -190,8 +199,8 @@ pub fn hides_the_field(edit a: App, edit b: App, key: Key) -> ProofOnly<Bool> {
   proof unfold play
 
   // Backing out of a new field changes neither game. Saying so spares the prover a long search.
-  prove if looked_alike and (old a).question == :new_field { a.game == (old a).game }
-  prove if looked_alike and (old b).question == :new_field { b.game == (old b).game }
+  prove if looked_alike and (old a).page is :field(some(:new_field)) { a.game == (old a).game }
+  prove if looked_alike and (old b).page is :field(some(:new_field)) { b.game == (old b).game }
 
   // These compare the games a part at a time, which is as much as the prover can follow at once.
   prove if looked_alike { a.game.is_watered == b.game.is_watered }
@@ -217,32 +226,35 @@ pub fn hides_the_field(edit a: App, edit b: App, key: Key) -> ProofOnly<Bool> {
 }
 
 fn dispatch(edit state: App, key: Key) {
-  if state.is_help_open {
-    state.is_help_open = false
-    return
+  match state.page {
+    :field(none) => command(edit state, key)
+    :field(some(question)) => answer(edit state, question, key)
+    :help => state.page = :field(none)
+    :logbook(row, none) => browse(edit state, row, key)
+    :logbook(row, some(question)) => answer_in_logbook(edit state, row, question, key)
   }
+}
 
-  if state.question.take() is some(question) { return answer(edit state, question, key) }
-  if state.logbook_row is some(row) { return browse(edit state, row, key) }
+// These keys work on the field even once it's watered.
+fn command(edit state: App, key: Key) {
   match key {
-    :char('q') if state.would_lose_passes() => state.question = :quit
+    :char('q') if state.would_lose_passes() => state.page = :field(:quit)
     :char('q') => ui.quit()
-    :char('?') => state.is_help_open = true
-    :char('n') => state.question = :new_field
-    :char('l') => state.logbook_row = 0
+    :char('?') => state.page = :help
+    :char('n') => state.page = :field(:new_field)
+    :char('l') => state.page = :logbook(0, none)
     else => if not state.game.is_watered { play(edit state, key) }
   }
 }
 
 // Any key that isn't an answer just closes the question.
-fn answer(edit state: App, question: Question, key: Key) {
+fn answer(edit state: App, question: FieldQuestion, key: Key) {
+  state.page = :field(none)
   match question {
     :water => if key == :char('y') { state.game.water() }
     :new_field => if chosen_level(key, state.level) is some(level) {
       go_to(edit state, state.book.unplayed_from(FieldId { level, number: puzzle.random_number() }))
     }
-    :chosen_round => if key == :char('y') { go_to_chosen(edit state) }
-    :drop_round => if key == :char('y') { state.drop_chosen() }
     :quit => if key == :char('y') { ui.quit() }
   }
 }
@@ -250,35 +262,39 @@ fn answer(edit state: App, question: Question, key: Key) {
 // The choice stops at the ends of the list.
 fn browse(edit state: App, row: Size, key: Key) {
   spec was = old state
-  claim if key != :enter or was.would_lose_passes() or was.chosen_round() is none {
-    state == App {
-      ..was,
-      logbook_row: state.logbook_row,
-      question: state.question,
-      message: state.message,
-    }
+  claim if key != :enter or was.would_lose_passes() or was.book.listed_at(row) is none {
+    state == App { ..was, page: state.page, message: state.message }
   }
 
   match key {
-    :up => if row > 0 { state.logbook_row = row - 1 }
-    :down => if state.book.listed_at(row + 1) is not none { state.logbook_row = row + 1 }
-    :enter if state.chosen_round() is none => state.logbook_row = none
-    :enter if state.would_lose_passes() => state.question = :chosen_round
-    :enter => go_to_chosen(edit state)
-    :char('d') => match state.chosen_round() {
-      some(round) if round.is_open() => state.question = :drop_round
-      some(_) => state.message = words.cannot_drop
-      none => state.logbook_row = none
+    :up => if row > 0 { state.page = :logbook(row - 1, none) }
+    :down => if state.book.listed_at(row + 1) is not none { state.page = :logbook(row + 1, none) }
+    :enter => match state.book.listed_at(row) {
+      some(round) if state.would_lose_passes() => state.page = :logbook(row, :go_to(round))
+      some(round) => go_to(edit state, round.field)
+      none => state.page = :field(none)
     }
-    else => state.logbook_row = none
+    :char('d') => match state.book.listed_at(row) {
+      some(round) if round.is_open() => state.page = :logbook(row, :drop_round(round))
+      some(_) => state.message = words.cannot_drop
+      none => state.page = :field(none)
+    }
+    else => state.page = :field(none)
   }
 }
 
-fn go_to_chosen(edit state: App) {
-  spec was = old state
-  claim state == was or was.chosen_round() is not none
+fn answer_in_logbook(edit state: App, row: Size, question: RoundQuestion, key: Key) {
+  state.page = :logbook(row, none)
+  if key != :char('y') { return }
+  match question {
+    :go_to(round) => go_to(edit state, round.field)
+    :drop_round(round) => {
+      state.drop_round(round.field)
 
-  if state.chosen_round() is some(round) { go_to(edit state, round.field) }
+      // The choice is now on the round that was below. If there was none, it moves up.
+      if row > 0 and state.book.listed_at(row) is none { state.page = :logbook(row - 1, none) }
+    }
+  }
 }
 
 fn go_to(edit state: App, wanted: FieldId) {
@@ -347,38 +363,41 @@ fn play(edit state: App, key: Key) {
     :backspace | :delete => state.mark_cursor(:unknown)
     :char('u') => state.game.undo()
     :char('h') => state.ask_for_hint()
-    :char('w') => state.question = :water
+    :char('w') => state.page = :field(:water)
     else => {}
   }
 }
 
 // Returns the keys that work now and what they do, in rows for the bottom of the screen.
 pub fn legend(state: App) -> List<List<(Text, Text)>> {
-  if state.is_help_open { return [[("any key", "go back")]] }
-  if state.question == :new_field {
-    return [
+  match state.page {
+    :field(none) if state.game.is_watered => [[("n", "new field"), ("l", "logbook"), ("q", "quit")]]
+    :field(none) => playing_legend()
+    :field(some(:new_field)) => [
       [
         ("1-{Level.all.size}", "choose a level"),
         ("Enter", "same level"),
         ("other keys", "go back"),
       ],
     ]
+    :field(some(:water | :quit)) | :logbook(_, some(_)) => [
+      [("y", "yes"), ("other keys", "go back")],
+    ]
+    :help => [[("any key", "go back")]]
+    :logbook(row, none) => [logbook_legend(state.book.listed_at(row))]
   }
+}
 
-  if state.question is not none { return [[("y", "yes"), ("other keys", "go back")]] }
-  if state.logbook_row is not none {
-    chosen = state.chosen_round() else return [[("Esc", "go back")]]
-    if chosen.is_closed() {
-      return [[("Up Down", "choose"), ("Enter", "practice"), ("other keys", "go back")]]
-    }
-
-    return [[("Up Down", "choose"), ("Enter", "resume"), ("d", "drop"), ("other keys", "go back")]]
+fn logbook_legend(chosen: Frozen<Round>?) -> List<(Text, Text)> {
+  round = chosen else return [("Esc", "go back")]
+  if round.is_closed() {
+    [("Up Down", "choose"), ("Enter", "practice"), ("other keys", "go back")]
+  } else {
+    [("Up Down", "choose"), ("Enter", "resume"), ("d", "drop"), ("other keys", "go back")]
   }
+}
 
-  if state.game.is_watered {
-    return [[("n", "new field"), ("l", "logbook"), ("q", "quit")]]
-  }
-
+fn playing_legend() -> List<List<(Text, Text)>> {
   [
     [
       ("arrows", "move"),

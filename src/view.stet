@@ -3,7 +3,7 @@ import printf
 import unicode
 import extra/term_ui as ui
 import extra/tui { Color, Run, Style }
-import ./app { App, Question }
+import ./app { App }
 import ./board
 import ./controls
 import ./explain
@@ -11,6 +11,7 @@ import ./game { Game, Outcome }
 import ./grid { Direction, Line }
 import ./help
 import ./logbook_page
+import ./page { FieldQuestion, RoundQuestion }
 import ./save { Failure, Saves }
 import ./words
 
@@ -57,25 +58,31 @@ pub fn show(edit state: App) {
 
 fn whole_screen(state: App) {
   title(state)
-  if state.is_help_open {
-    help.show()
-  } else if state.logbook_row is some(row) {
-    ui.column(height: :fill, padding: (1, 0), () => {
-      logbook_page.show(state.book, row)
-      if state.save_failure is some(failure) { why_unsaved(failure) }
-      if state.question is some(question) { ask(state, question) }
-      if not state.message.is_empty() { ui.text(state.message) }
-    })
-  } else {
-    // There's no margin below, as the longest reveal and question need every row.
-    ui.label("")
-    ui.row(height: :fill, gap: 1, () => {
-      ui.canvas(width: :fixed(board.width), (edit frame) => board.draw(edit frame, state))
-      ui.column(width: :fill, gap: 1, () => side_panel(state))
-    })
+  match state.page {
+    :field(question) => show_field(state, question)
+    :help => help.show()
+    :logbook(row, question) => show_logbook(state, row, question)
   }
 
   key_legend(state)
+}
+
+fn show_field(state: App, question: FieldQuestion?) {
+  // There's no margin below, as the longest reveal and question need every row.
+  ui.label("")
+  ui.row(height: :fill, gap: 1, () => {
+    ui.canvas(width: :fixed(board.width), (edit frame) => board.draw(edit frame, state))
+    ui.column(width: :fill, gap: 1, () => side_panel(state, question))
+  })
+}
+
+fn show_logbook(state: App, row: Size, question: RoundQuestion?) {
+  ui.column(height: :fill, padding: (1, 0), () => {
+    logbook_page.show(state.book, row)
+    if state.save_failure is some(failure) { why_unsaved(failure) }
+    if question is some(asked) { ask(round_question(state, asked)) }
+    if not state.message.is_empty() { ui.text(state.message) }
+  })
 }
 
 fn title(state: App) {
@@ -94,12 +101,12 @@ fn why_unsaved(failure: Failure) {
   })
 }
 
-fn side_panel(state: App) {
+fn side_panel(state: App, question: FieldQuestion?) {
   battery(state.game)
-  if state.question == :new_field { return ask(state, :new_field) }
+  if question == :new_field { return ask(field_question(state, :new_field)) }
   if state.game.is_watered { harvest(state) } else { lines_at_cursor(state) }
-  if state.question is some(question) {
-    ask(state, question)
+  if question is some(asked) {
+    ask(field_question(state, asked))
   } else if state.message.is_empty() and state.hint is some(shown) {
     ui.text(explain.hint_text(shown), style: Style { color: :magenta })
   } else {
@@ -107,18 +114,25 @@ fn side_panel(state: App) {
   }
 }
 
-fn ask(state: App, question: Question) {
-  text = match question {
+fn field_question(state: App, question: FieldQuestion) -> Text {
+  match question {
     :water => words.water_question(state.game)
     :new_field => words.new_field_question(state.would_lose_passes(), state.is_unsaved())
-    :chosen_round if state.is_unsaved() => "{words.saving_failed} Go to the chosen field anyway?"
-    :chosen_round => "Give up this field for the chosen one?"
-    :drop_round => words.drop_question(state.chosen_round()?.value else panic("no round is chosen"))
     :quit if state.save_failure is some(failure) => words.quit_unsaved_question(failure)
     :quit => "Quit, and leave this field unwatered?"
   }
+}
 
-  ui.text(text, style: Style { color: :yellow, bold: true })
+fn round_question(state: App, question: RoundQuestion) -> Text {
+  match question {
+    :go_to(_) if state.is_unsaved() => "{words.saving_failed} Go to the chosen field anyway?"
+    :go_to(_) => "Give up this field for the chosen one?"
+    :drop_round(round) => words.drop_question(round.value)
+  }
+}
+
+fn ask(question: Str) {
+  ui.text(question, style: Style { color: :yellow, bold: true })
 }
 
 fn key_legend(state: App) {

@@ -299,7 +299,7 @@ test "q's question fits under the longest reveal, whatever the reason" {
   var state = App.new(puzzle.deal(:nursery, 2))
   won = screens.side_panel(type_keys(edit state, screens.mark_dry("C3 D3 C4 E4 D5") + "wy"))
   failure = each(Failure.all)
-  state = App { ..state, save_failure: failure, question: :quit }
+  state = App { ..state, save_failure: failure, page: :field(:quit) }
   asking = screens.side_panel(type_keys(edit state, ""))
   expect asking.starts_with(won) and asking.ends_with("{failure.reason[1..]}.")
 }
@@ -404,7 +404,7 @@ test "two fields with the same totals look the same until they're watered" (seed
   for _ in 0..60 {
     key = keys[rng.below(keys.size)]
     if key == "q" and not a.would_lose_passes() { continue }
-    if key == "\r" and (a.question == :new_field or a.logbook_row is not none) { continue }
+    if key == "\r" and a.page is :field(some(:new_field)) | :logbook(_, _) { continue }
     if key == "\r" and paddy.count_dry(a.aimed_line()) != twin.count_dry(a.aimed_line()) {
       continue
     }
