@@ -94,20 +94,26 @@ pub fn handle(edit state: App, key: Key) {
     }
   }
 
-  // This comes first, so that if it works, q goes on as if saving had never failed.
-  if key == :char('q') and state.page is :field(none) and state.is_unsaved() { state.save() }
-
   before = state.round()
-  is_dropping = state.page is :logbook(_, some(:drop_round(_))) and key == :char('y')
-  press(edit state, key)
+  followup = press(edit state, key)
+  if followup is :wants_to_quit {
+    // If this works, q goes on as if saving had never failed.
+    if state.is_unsaved() { state.save() }
+    quit_or_ask(edit state)
+  }
 
   // Practice isn't kept, but a change to it is another chance to save the other rounds.
-  if is_dropping or state.keep_round() or (state.is_unsaved() and state.round() != before) {
+  if followup is :dropped_round
+      or state.keep_round()
+      or (state.is_unsaved() and state.round() != before) {
     state.save()
   }
 }
 
-pub fn press(edit state: App, key: Key) {
+// What a key leaves for its caller to finish, since pressing one never saves.
+pub type Followup = nothing | dropped_round | wants_to_quit
+
+pub fn press(edit state: App, key: Key) -> Followup {
   spec was = old state
   spec is_playing = was.page is :field(none)
   spec is_dealing = asks_for_field(was, key)
@@ -179,10 +185,17 @@ pub fn press(edit state: App, key: Key) {
   before = copy state.game
   state.message.clear()
   state.flight_path.clear()
-  dispatch(edit state, key)
+  followup = dispatch(edit state, key)
 
   // A hint stays while the player looks around, and goes once it may be out of date.
   if state.game != before { state.hint = none }
+  followup
+}
+
+pub fn quit_or_ask(edit state: App) {
+  claim state == App { ..old state, page: state.page }
+
+  if state.would_lose_passes() { state.page = :field(:quit) } else { ui.quit() }
 }
 
 // Presses the same key in two games. Nothing calls this: it's here for its claim.
@@ -192,8 +205,10 @@ pub fn hides_the_field(edit a: App, edit b: App, key: Key) -> ProofOnly<Bool> {
   claim result
 
   spec looked_alike = a.looks_like(b) and not asks_for_field(a, key)
-  press(edit a, key)
-  press(edit b, key)
+  followup_a = press(edit a, key)
+  followup_b = press(edit b, key)
+  if followup_a is :wants_to_quit { quit_or_ask(edit a) }
+  if followup_b is :wants_to_quit { quit_or_ask(edit b) }
 
   // The claims on `play` are about one game, so comparing two needs its code.
   proof unfold play
@@ -225,21 +240,22 @@ pub fn hides_the_field(edit a: App, edit b: App, key: Key) -> ProofOnly<Bool> {
   proof_only(not looked_alike or a.looks_like(b) or is_revealed or totals_differ)
 }
 
-fn dispatch(edit state: App, key: Key) {
+fn dispatch(edit state: App, key: Key) -> Followup {
   match state.page {
+    :field(none) if key == :char('q') => return :wants_to_quit
     :field(none) => command(edit state, key)
     :field(some(question)) => answer(edit state, question, key)
     :help => state.page = :field(none)
     :logbook(row, none) => browse(edit state, row, key)
-    :logbook(row, some(question)) => answer_in_logbook(edit state, row, question, key)
+    :logbook(row, some(question)) => return answer_in_logbook(edit state, row, question, key)
   }
+
+  :nothing
 }
 
 // These keys work on the field even once it's watered.
 fn command(edit state: App, key: Key) {
   match key {
-    :char('q') if state.would_lose_passes() => state.page = :field(:quit)
-    :char('q') => ui.quit()
     :char('?') => state.page = :help
     :char('n') => state.page = :field(:new_field)
     :char('l') => state.page = :logbook(0, none)
@@ -283,16 +299,20 @@ fn browse(edit state: App, row: Size, key: Key) {
   }
 }
 
-fn answer_in_logbook(edit state: App, row: Size, question: RoundQuestion, key: Key) {
+fn answer_in_logbook(edit state: App, row: Size, question: RoundQuestion, key: Key) -> Followup {
   state.page = :logbook(row, none)
-  if key != :char('y') { return }
+  if key != :char('y') { return :nothing }
   match question {
-    :go_to(round) => go_to(edit state, round.field)
+    :go_to(round) => {
+      go_to(edit state, round.field)
+      :nothing
+    }
     :drop_round(round) => {
       state.drop_round(round.field)
 
       // The choice is now on the round that was below. If there was none, it moves up.
       if row > 0 and state.book.listed_at(row) is none { state.page = :logbook(row - 1, none) }
+      :dropped_round
     }
   }
 }

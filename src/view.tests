@@ -181,7 +181,9 @@ test "every hint on the way to a win fits the screen" (number: puzzle.FieldNumbe
   var state = App.new(puzzle.deal(:delta, number))
   while not state.game.is_watered {
     expect not type_keys(edit state, "h").contains("…")
-    for key in keys_to_follow(state.hint else panic("no hint")) { controls.press(edit state, key) }
+    for key in keys_to_follow(state.hint else panic("no hint")) {
+      _ = controls.press(edit state, key)
+    }
   }
 
   expect type_keys(edit state, "").contains("A perfect survey!")
