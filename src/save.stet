@@ -1,4 +1,6 @@
 // Keeps the logbook in a file between runs.
+part save_path
+
 import file_details
 import io
 import system { FsError }
@@ -69,8 +71,7 @@ fn Tenancy.learn(edit self, version: u64) { @versions.add(version) }
 // Locks the save and returns its logbook, without changing it. It fails with a Trouble.
 pub fn open(path: Path) -> (Tenancy, Logbook) {
   // This comes first, so that no lock is left beside a folder or a device.
-  has_place = (exists(path) or can_make_file(path)) catch e { fail Trouble.unreadable(e) }
-  if not has_place { fail Trouble.no_folder }
+  vet(path) catch io.Error(e) { fail Trouble.unreadable(e) }
 
   // Where no lock can be made, play goes on as it does when saving fails.
   var tenancy = Tenancy { folder: folder_of(path) catch _ { none } }
@@ -110,43 +111,9 @@ fn hold_lock(path: Path) {
   Tenant.hold(lock_beside(path))
 }
 
-// Returns the folder that the save is really in, if the path names one.
-fn folder_of(path: Path) -> Path? {
-  file_details.resolve_link(try file_details.resolve_link(path).parent())
-}
-
-// It fails if something else has the name, since reading a pipe or a device might never end.
-fn exists(path: Path) -> Bool {
-  stat = io.stat(path) else return false
-  match stat.kind {
-    :file => true
-    :folder => fail io.error(path, :is_folder)
-    else => fail io.error(path, :not_file)
-  }
-}
-
-// Returns whether this missing file could be saved once its folders were made. A file that's in a
-// folder's place doesn't count against it, as saving says so until that's put right.
-fn can_make_file(path: Path) -> Bool {
-  target = file_details.resolve_link(path) catch e {
-    if e.reason is not :not_folder { return false }  // It's a link into a missing folder.
-    path
-  }
-
-  if target.name() is none or target.display().ends_with("/") { return false }
-
-  var above = target.parent()
-  while above is some(folder) and io.stat(folder) is none {
-    is_broken_link = io.exists(folder)
-    if is_broken_link or folder.display().ends_with("/..") { return false }
-    above = folder.parent()
-  }
-
-  true
-}
-
 fn read(path: Path) -> List<u8>? {
-  if exists(path) { io.read(path) } else { none }
+  fail_unless_file(path, try io.stat(path))
+  io.read(path)
 }
 
 pub SaveFile is Saves {
