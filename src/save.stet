@@ -1,5 +1,5 @@
 // Keeps the logbook in a file between runs.
-part save_path
+part save_lock, save_path
 
 import file_details
 import io
@@ -24,7 +24,7 @@ pub table Failure | reason: Str {
   file_as_folder  | "a file is in the folder's place"
   not_a_file      | "something else is in the save's place"
   no_lock         | "the save can't be locked"
-  held            | "another game has the save"
+  in_use          | "another game has the save"
   written         | "another game has written the save"
   other           | "the system reported an error"
 }
@@ -41,9 +41,6 @@ table failure_for(reason: FsError) -> Failure {
 pub type Trouble = unreadable(io.Error) | no_folder | damaged | in_use
 
 pub data SaveFile { path: Path }
-
-// A lock, and which file it's on.
-type HeldLock { _lock: io.Lock, device: Int, inode: Int }
 
 // This game's hold on the save.
 pub type Tenancy {
@@ -75,8 +72,11 @@ pub fn open(path: Path) -> (Tenancy, Logbook) {
 
   // Where no lock can be made, play goes on as it does when saving fails.
   var tenancy = Tenancy { folder: folder_of(path) catch _ { none } }
-  _ = tenancy.hold(lock_beside(path)) catch e {
-    if e is Failure(:held) { fail Trouble.in_use }
+  _ = {
+    make_folder(path, none)
+    tenancy.hold(take_lock(path))
+  } catch e {
+    if e is Failure(:in_use) { fail Trouble.in_use }
   }
 
   found = read(path) catch e { fail Trouble.unreadable(e) }
@@ -84,31 +84,6 @@ pub fn open(path: Path) -> (Tenancy, Logbook) {
   book = save_format.decode(saved) else fail Trouble.damaged
   tenancy.learn(xxh.xxh64(saved))
   (tenancy, book)
-}
-
-// Each save puts a new file in the old one's place, so the lock is on another. Links are followed,
-// so that a save has one lock by any name.
-fn lock_name(path: Path) -> Path { "{file_details.resolve_link(path)}.lock" }
-
-fn lock_beside(path: Path) -> HeldLock {
-  if file_details.resolve_link(path).parent() is some(folder) { io.make_folders(folder) }
-  lock = io.lock(lock_name(path), 0s) catch e {
-    fail match failure_for(e.reason) {
-      _ if e.reason is :busy => Failure.held
-      // A disk that has no locks may answer with any error.
-      :other => Failure.no_lock
-      known => known
-    }
-  }
-
-  file = file_details.metadata_of(lock.file)
-  HeldLock { _lock: lock, device: file.device, inode: file.inode }
-}
-
-// A lock whose file has been removed or moved keeps nobody out, so it's taken again.
-fn hold_lock(path: Path) {
-  if io.stat(lock_name(path)) is some(file) and Tenant.has_lock_on(file) { return }
-  Tenant.hold(lock_beside(path))
 }
 
 fn read(path: Path) -> List<u8>? {
@@ -132,11 +107,7 @@ pub SaveFile is Saves {
 }
 
 fn replace_save(path: Path, saved: [u8]) {
-  hold_lock(path) catch io.Error(e) {
-    // The path may have a link to a folder that's been removed.
-    io.make_folders(Tenant.first_folder() else fail e)
-    hold_lock(path)
-  }
+  recover_place(path)
 
   // Another game may have saved while there was no lock, or after someone removed it.
   if read(path) is some(found) and not Tenant.knows(xxh.xxh64(found)) { fail Failure.written }
@@ -144,4 +115,21 @@ fn replace_save(path: Path, saved: [u8]) {
   // Even a save that fails may have replaced the file.
   Tenant.learn(xxh.xxh64(saved))
   io.save(path, saved)
+}
+
+// Puts back the folder and the lock, if they've gone since the last save.
+fn recover_place(path: Path) {
+  {
+    if not has_lock(path) { make_and_lock(path) }
+  } catch io.Error(_) {
+    // Even looking for the lock fails if a link leads to a folder that's been removed.
+    make_and_lock(path)
+  }
+}
+
+fn make_and_lock(path: Path) {
+  make_folder(path, Tenant.first_folder())
+
+  // Taking a lock that this game still has would fail, as if another game had it.
+  if not has_lock(path) { Tenant.hold(take_lock(path)) }
 }

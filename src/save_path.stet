@@ -54,3 +54,14 @@ fn can_make_folder(missing: Path) -> Bool {
 fn folder_of(path: Path) -> Path? {
   file_details.resolve_link(try file_details.resolve_link(path).parent())
 }
+
+// Makes the folder that the path leads to. A link can't be followed into a folder that's been
+// removed, so if that fails, it begins with the one that the path led to at the start.
+fn make_folder(path: Path, first_folder: Path?) {
+  {
+    if file_details.resolve_link(path).parent() is some(folder) { io.make_folders(folder) }
+  } catch e {
+    io.make_folders(first_folder else fail e)
+    make_folder(path, none)
+  }
+}
