@@ -1,8 +1,9 @@
 // What each key does.
+part secrecy
+
 import extra/term_ui as ui
 import extra/tui { Event, Key }
 import ./app { App }
-import ./logbook { Round }
 import ./page { FieldQuestion, RoundQuestion }
 import ./puzzle { FieldId, FieldNumber, Level }
 import ./save { Saves }
@@ -198,48 +199,6 @@ pub fn quit_or_ask(edit state: App) {
   if state.would_lose_passes() { state.page = :field(:quit) } else { ui.quit() }
 }
 
-// Presses the same key in two games. Nothing calls this: it's here for its claim.
-pub fn hides_the_field(edit a: App, edit b: App, key: Key) -> ProofOnly<Bool> {
-  // Games that look alike still do, hints and messages included, unless the key watered them or
-  // bought a total that differs. The keys that go to another field are left out.
-  claim result
-
-  spec looked_alike = a.looks_like(b) and not asks_for_field(a, key)
-  followup_a = press(edit a, key)
-  followup_b = press(edit b, key)
-  if followup_a is :wants_to_quit { quit_or_ask(edit a) }
-  if followup_b is :wants_to_quit { quit_or_ask(edit b) }
-
-  // The claims on `play` are about one game, so comparing two needs its code.
-  proof unfold play
-
-  // Backing out of a new field changes neither game. Saying so spares the prover a long search.
-  prove if looked_alike and (old a).page is :field(some(:new_field)) { a.game == (old a).game }
-  prove if looked_alike and (old b).page is :field(some(:new_field)) { b.game == (old b).game }
-
-  // These compare the games a part at a time, which is as much as the prover can follow at once.
-  prove if looked_alike { a.game.is_watered == b.game.is_watered }
-  prove if looked_alike { a.game.marks == b.game.marks }
-  prove if looked_alike {
-    a.game.continues((old a).game) and b.game.continues((old b).game)
-  }
-
-  prove if looked_alike and a.game.looks_like(b.game) {
-    (a.game == (old a).game) == (b.game == (old b).game)
-  }
-
-  prove if looked_alike and a.game.looks_like(b.game) { a.hint == b.hint }
-  spec is_revealed = a.game.is_watered and b.game.is_watered
-  spec totals_differ = a.game.survey.passes.size == b.game.survey.passes.size
-    and any index, pass in a.game.survey.passes { pass.total != b.game.survey.passes[index].total }
-  prove if looked_alike and not totals_differ { a.game.survey == b.game.survey }
-  prove if looked_alike and not totals_differ and not is_revealed { a.game.looks_like(b.game) }
-  prove if looked_alike { a.cursor == b.cursor and a.direction == b.direction }
-  prove if looked_alike { a.flight_path == b.flight_path }
-  prove if looked_alike and not totals_differ { a.message == b.message }
-  proof_only(not looked_alike or a.looks_like(b) or is_revealed or totals_differ)
-}
-
 fn dispatch(edit state: App, key: Key) -> Followup {
   match state.page {
     :field(none) if key == :char('q') => return :wants_to_quit
@@ -386,56 +345,4 @@ fn play(edit state: App, key: Key) {
     :char('w') => state.page = :field(:water)
     else => {}
   }
-}
-
-// Returns the keys that work now and what they do, in rows for the bottom of the screen.
-pub fn legend(state: App) -> List<List<(Text, Text)>> {
-  match state.page {
-    :field(none) if state.game.is_watered => [[("n", "new field"), ("l", "logbook"), ("q", "quit")]]
-    :field(none) => playing_legend()
-    :field(some(:new_field)) => [
-      [
-        ("1-{Level.all.size}", "choose a level"),
-        ("Enter", "same level"),
-        ("other keys", "go back"),
-      ],
-    ]
-    :field(some(:water | :quit)) | :logbook(_, some(_)) => [
-      [("y", "yes"), ("other keys", "go back")],
-    ]
-    :help => [[("any key", "go back")]]
-    :logbook(row, none) => [logbook_legend(state.book.listed_at(row))]
-  }
-}
-
-fn logbook_legend(chosen: Frozen<Round>?) -> List<(Text, Text)> {
-  round = chosen else return [("Esc", "go back")]
-  if round.is_closed() {
-    [("Up Down", "choose"), ("Enter", "practice"), ("other keys", "go back")]
-  } else {
-    [("Up Down", "choose"), ("Enter", "resume"), ("d", "drop"), ("other keys", "go back")]
-  }
-}
-
-fn playing_legend() -> List<List<(Text, Text)>> {
-  [
-    [
-      ("arrows", "move"),
-      ("Tab", "turn"),
-      ("Enter", "fly"),
-      ("h", "hint"),
-      ("w", "water"),
-      ("n", "new"),
-      ("?", "help"),
-      ("q", "quit"),
-    ],
-    [
-      ("x", "dry"),
-      ("o", "wet"),
-      ("Space", "cycle"),
-      ("X O", "fill the line"),
-      ("u", "undo"),
-      ("l", "logbook"),
-    ],
-  ]
 }

@@ -10,6 +10,7 @@ import ./explain
 import ./game { Game, Outcome }
 import ./grid { Direction, Line }
 import ./help
+import ./legend
 import ./logbook_page
 import ./page { FieldQuestion, RoundQuestion }
 import ./save { Failure, Saves }
@@ -136,7 +137,7 @@ fn ask(question: Str) {
 }
 
 fn key_legend(state: App) {
-  for row in controls.legend(state) {
+  for row in legend.rows(state) {
     ui.styled_text(
       row.flat_map(((key, action)) => [
         Run { text: " {key} ", style: Style { bold: true } },
