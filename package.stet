@@ -16,4 +16,5 @@ limits src/main.stet
   only src/controls may use src/app.App.fly, src/game.Game.water
   only src/puzzle may use src/game.Game.new, src/game.Game.resume, src/field.grow
   only src/main, src/controls may use src/puzzle.deal
-  only src/view may use src/controls.handle, src/controls.press
+  only src/autosave may use src/controls.press
+  only src/view may use src/autosave.handle

@@ -4,6 +4,7 @@ import unicode
 import extra/term_ui as ui
 import extra/tui { Color, Run, Style }
 import ./app { App }
+import ./autosave
 import ./board
 import ./controls
 import ./explain
@@ -51,7 +52,7 @@ pub fn show(edit state: App) {
 
     ui.on_event(event => {
       key = controls.key_in(event) else return false
-      controls.handle(edit state, key)
+      autosave.handle(edit state, key)
       true
     })
   })
