@@ -6,7 +6,7 @@ import ./grid { Direction, Line, Plot, Side }
 import ./hint { Hint }
 import ./logbook { Logbook, Round, State, Stars }
 import ./moves { Moves }
-import ./page { Page }
+import ./page { Page, Stake }
 import ./puzzle { FieldId, FieldNumber, Level, Puzzle }
 import ./save { Failure, Saves }
 import ./words
@@ -183,9 +183,10 @@ pub fn App.stars(self) -> Stars {
   if @is_practice { 0 } else { @round().stars() }
 }
 
-// Returns whether to warn the player before leaving this round.
-pub fn App.would_lose_passes(self) -> Bool {
-  @is_unsaved() or (@is_practice and not @game.is_watered and not @game.survey.passes.is_empty())
+pub fn App.stake(self) -> Stake {
+  if @save_failure is some(failure) { return :unsaved_play(failure) }
+  is_under_way = not @game.is_watered and not @game.survey.passes.is_empty()
+  if @is_practice and is_under_way { :practice_passes } else { :nothing }
 }
 
 pub fn App.side(self) -> Side { @game.survey.side }

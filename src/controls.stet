@@ -92,7 +92,7 @@ fn chosen_level(key: Key, current: Level) -> Level? {
 // The choice stops at the ends of the list.
 fn browse(edit state: App, row: Size, key: Key) {
   spec was = old state
-  claim if key != :enter or was.would_lose_passes() or was.book.listed_at(row) is none {
+  claim if key != :enter or was.stake() != :nothing or was.book.listed_at(row) is none {
     state == App { ..was, page: state.page, message: state.message }
   }
 
@@ -100,7 +100,7 @@ fn browse(edit state: App, row: Size, key: Key) {
     :up => if row > 0 { state.page = :logbook(row - 1, none) }
     :down => if state.book.listed_at(row + 1) is not none { state.page = :logbook(row + 1, none) }
     :enter => match state.book.listed_at(row) {
-      some(round) if state.would_lose_passes() => state.page = :logbook(row, :go_to(round))
+      some(round) if state.stake() != :nothing => state.page = :logbook(row, :go_to(round))
       some(round) => go_to(edit state, round.field)
       none => state.page = :field(none)
     }
@@ -151,7 +151,7 @@ fn go_to(edit state: App, wanted: FieldId) {
 pub fn quit_or_ask(edit state: App) {
   claim state == App { ..old state, page: state.page }
 
-  if state.would_lose_passes() { state.page = :field(:quit) } else { ui.quit() }
+  if state.stake() == :nothing { ui.quit() } else { state.page = :field(:quit) }
 }
 
 // Returns the key that an event counts as, or none if it's not for the game.
@@ -268,7 +268,7 @@ spec fn asks_for_new_field(state: App, key: Key) -> Bool {
 spec fn asks_for_listed_field(state: App, key: Key) -> Bool {
   match state.page {
     :logbook(row, none) =>
-      key == :enter and state.book.listed_at(row) is not none and not state.would_lose_passes()
+      key == :enter and state.book.listed_at(row) is not none and state.stake() == :nothing
     :logbook(_, some(:go_to(_))) => key == :char('y')
     else => false
   }

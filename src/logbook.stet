@@ -28,6 +28,9 @@ pub fn Round.passes(self) -> Size {
   }
 }
 
+// Returns whether it has anything that a drop wouldn't take away.
+pub fn Round.has_pass_or_hint(self) -> Bool { @passes() > 0 or @hints > 0 }
+
 // Returns the moves that play on its field goes on from, or none if it's closed.
 pub fn Round.moves(self) -> Moves? {
   match @state {

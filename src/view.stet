@@ -82,7 +82,7 @@ fn show_logbook(state: App, row: Size, question: RoundQuestion?) {
   ui.column(height: :fill, padding: (1, 0), () => {
     logbook_page.show(state.book, row)
     if state.save_failure is some(failure) { why_unsaved(failure) }
-    if question is some(asked) { ask(round_question(state, asked)) }
+    if question is some(asked) { ask(words.round_question(asked, state.stake())) }
     if not state.message.is_empty() { ui.text(state.message) }
   })
 }
@@ -105,31 +105,18 @@ fn why_unsaved(failure: Failure) {
 
 fn side_panel(state: App, question: FieldQuestion?) {
   battery(state.game)
-  if question == :new_field { return ask(field_question(state, :new_field)) }
-  if state.game.is_watered { harvest(state) } else { lines_at_cursor(state) }
+
+  // The list of levels takes the rest of the panel.
+  if question != :new_field {
+    if state.game.is_watered { harvest(state) } else { lines_at_cursor(state) }
+  }
+
   if question is some(asked) {
-    ask(field_question(state, asked))
+    ask(words.field_question(asked, state.game, state.stake()))
   } else if state.message.is_empty() and state.hint is some(shown) {
     ui.text(explain.hint_text(shown), style: Style { color: :magenta })
   } else {
     ui.text(state.message)
-  }
-}
-
-fn field_question(state: App, question: FieldQuestion) -> Text {
-  match question {
-    :water => words.water_question(state.game)
-    :new_field => words.new_field_question(state.would_lose_passes(), state.is_unsaved())
-    :quit if state.save_failure is some(failure) => words.quit_unsaved_question(failure)
-    :quit => "Quit, and leave this field unwatered?"
-  }
-}
-
-fn round_question(state: App, question: RoundQuestion) -> Text {
-  match question {
-    :go_to(_) if state.is_unsaved() => "{words.saving_failed} Go to the chosen field anyway?"
-    :go_to(_) => "Give up this field for the chosen one?"
-    :drop_round(round) => words.drop_question(round.value)
   }
 }
 

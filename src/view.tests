@@ -405,7 +405,7 @@ test "two fields with the same totals look the same until they're watered" (seed
     [up, down, down, left, right, right] + "\t \r \r \r h h h x o X O u ? w q n l".split(' ').list()
   for _ in 0..60 {
     key = keys[rng.below(keys.size)]
-    if key == "q" and not a.would_lose_passes() { continue }
+    if key == "q" and a.stake() == :nothing { continue }
     if key == "\r" and a.page is :field(some(:new_field)) | :logbook(_, _) { continue }
     if key == "\r" and paddy.count_dry(a.aimed_line()) != twin.count_dry(a.aimed_line()) {
       continue

@@ -2,8 +2,8 @@
 import ./game { Game, Outcome, Refusal }
 import ./grid { Line }
 import ./logbook { Round, Stars }
+import ./page { FieldQuestion, RoundQuestion, Stake }
 import ./puzzle { Level }
-import ./save { Failure }
 
 pub const welcome = "Dryness spreads side to side from each blocked ditch ◆. Fly passes to count "
   + "the dry plots, mark them with x, and press w to water them.\n\nPress ? for the rules."
@@ -13,14 +13,12 @@ pub fn welcome_back(kept: Round) -> Text {
     return "Here's your round, as you left it.\n\nPress ? for the rules."
   }
 
-  if kept.passes() == 0 and kept.hints == 0 { return welcome }
+  if not kept.has_pass_or_hint() { return welcome }
   "You dropped this round, but its passes and hints still count.\n\nPress ? for the rules."
 }
 
 pub const practice =
   "You've seen this field's answer, so this is practice. It earns no stars, and isn't kept."
-
-pub const saving_failed = "Saving has failed."
 
 pub const cannot_drop = "Only open rounds can be dropped."
 
@@ -40,7 +38,24 @@ pub table refusal(reason: Refusal) -> Str {
   :flat_battery  => "The battery is flat."
 }
 
-pub fn water_question(round: Game) -> Text {
+const saving_failed = "Saving has failed."
+
+pub fn field_question(question: FieldQuestion, round: Game, stake: Stake) -> Text {
+  match question {
+    :water => water_question(round)
+    :new_field => new_field_question(stake)
+    :quit => quit_question(stake)
+  }
+}
+
+pub fn round_question(question: RoundQuestion, stake: Stake) -> Text {
+  match question {
+    :go_to(_) => go_to_question(stake)
+    :drop_round(round) => drop_question(round.value)
+  }
+}
+
+fn water_question(round: Game) -> Text {
   marked = grid.plots(round.survey.side).count(plot => round.marks.soil[plot] == :dry)
   unmet = round.survey.passes.count(pass => round.marks.verdict(pass) != :agrees)
   question = "Water the {marked.with_noun("plot", "plots")} marked dry, and end the round?"
@@ -48,13 +63,11 @@ pub fn water_question(round: Game) -> Text {
   "{question} {unmet.with_noun("total doesn't", "totals don't")} agree with your marks."
 }
 
-pub fn new_field_question(would_lose_passes: Bool, is_unsaved: Bool) -> Text {
-  var text = if is_unsaved {
-    "{saving_failed} Go to a new field anyway?\n"
-  } else if would_lose_passes {
-    "Give up this field for a new one?\n"
-  } else {
-    "Which field next?\n"
+fn new_field_question(stake: Stake) -> Text {
+  var text = match stake {
+    :unsaved_play(_) => "{saving_failed} Go to a new field anyway?\n"
+    :practice_passes => "Give up this field for a new one?\n"
+    :nothing => "Which field next?\n"
   }
 
   for index, level in Level.all {
@@ -66,13 +79,20 @@ pub fn new_field_question(would_lose_passes: Bool, is_unsaved: Bool) -> Text {
   text
 }
 
-pub fn quit_unsaved_question(failure: Failure) -> Text {
+// This and the next are asked only if something is at stake.
+fn quit_question(stake: Stake) -> Text {
+  :unsaved_play(failure) = stake else return "Quit, and leave this field unwatered?"
   "{saving_failed} Quit, and lose what isn't saved?\n{capitalized(failure.reason)}."
 }
 
-pub fn drop_question(round: Round) -> Text {
+fn go_to_question(stake: Stake) -> Text {
+  if stake is not :unsaved_play(_) { return "Give up this field for the chosen one?" }
+  "{saving_failed} Go to the chosen field anyway?"
+}
+
+fn drop_question(round: Round) -> Text {
   question = "Drop {round.field.level.name} field {round.field.number} from the logbook?"
-  if round.passes() == 0 and round.hints == 0 { return question }
+  if not round.has_pass_or_hint() { return question }
   "{question} Its passes and hints will still count."
 }
 
