@@ -65,7 +65,7 @@ pub spec fn App.is_kept(self) -> Bool {
 }
 
 // Returns whether this round and the kept ones suit their levels, as those in a save have to.
-pub spec fn App.can_be_saved(self) -> Bool {
+pub spec fn App.fits_levels(self) -> Bool {
   opaque
   @game.survey.side == @level.side
     and @game.allowance == @level.allowance
@@ -79,7 +79,7 @@ pub fn App.new(dealt: Puzzle, take book: Logbook = Logbook.new()) -> App {
   claim result.hint is none
   claim result.field_id() == dealt.id() and result.par == dealt.par() and result.book == old book
   claim result.game.continues(dealt.start()) and not result.game.is_watered
-  claim result.is_kept() and (result.can_be_saved() or not (old book).is_possible())
+  claim result.is_kept() and (result.fits_levels() or not (old book).is_possible())
 
   // Unless its round is open or dropped, it starts afresh.
   spec found = (old book).round_on(dealt.id())
@@ -121,7 +121,7 @@ pub fn App.field_id(self) -> FieldId { FieldId { level: @level, number: @number 
 // Returns this round as the logbook would keep it.
 pub fn App.round(self) -> Round {
   claim @is_described_by(result) and result.par == @par
-  claim if @can_be_saved() { result.is_possible() }
+  claim if @fits_levels() { result.is_possible() }
 
   passes = @game.survey.passes.size
   state: State = if not @game.is_watered {

@@ -11,7 +11,7 @@ pub fn handle(edit state: App, key: Key) {
 
   // The logbook always has the round as it is, and stays one that a save can hold.
   claim if was.is_kept() { state.is_kept() }
-  claim if was.can_be_saved() { state.can_be_saved() }
+  claim if was.fits_levels() { state.fits_levels() }
   claim if was.is_consistent() { state.is_consistent() }
 
   // Unless the screen is to say "Not saved", the logbook is the one that was last saved.

@@ -178,14 +178,14 @@ fn draw_plot(edit frame: Frame, state: App, plot: Plot) {
   }
 }
 
-fn plot_look(round: Game, plot: Plot) -> Look {
-  is_ditch = round.survey.ditches.has(plot)
-  if round.outcome(plot) is some(outcome) {
+fn plot_look(game: Game, plot: Plot) -> Look {
+  is_ditch = game.survey.ditches.has(plot)
+  if game.outcome(plot) is some(outcome) {
     look = outcome_look(outcome)
     return if is_ditch { Look { ..look, symbol: ditch_look.symbol } } else { look }
   }
 
-  if is_ditch { ditch_look } else { mark_look(round.marks.soil[plot]) }
+  if is_ditch { ditch_look } else { mark_look(game.marks.soil[plot]) }
 }
 
 fn drawn(blank: Frame, state: App) -> Frame {

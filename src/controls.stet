@@ -138,7 +138,7 @@ fn go_to(edit state: App, wanted: FieldId) {
     and state.save_failure == was.save_failure
   claim state.is_consistent() and state.is_kept() and state.hint is none
   claim not state.game.is_watered and state.game.allowance == state.level.allowance
-  claim if was.can_be_saved() { state.can_be_saved() }
+  claim if was.fits_levels() { state.fits_levels() }
   claim if state.is_practice or was.book.round_on(wanted) is none {
     state.game.charges_left() == state.level.allowance
   }
@@ -224,7 +224,7 @@ pub fn press(edit state: App, key: Key) -> Followup {
     state.game.charges_left() == state.level.allowance
   }
 
-  claim if was.can_be_saved() { state.can_be_saved() }
+  claim if was.fits_levels() { state.fits_levels() }
 
   // A new field is one that's neither listed nor dropped, as long as its level has one.
   claim every number: FieldNumber {

@@ -39,9 +39,9 @@ test "a hint doesn't blame the battery when no pass would help" {
   // The plots around the ditches could be dry the other way round, and every total would be the
   // same.
   paddy = helpers.field_of(".#.. .DD# #DD. ..#.")
-  var round = Game.new(paddy, 23)
-  for line in grid.lines(4) { _ = round.fly(line.plots[0], line.direction) }
-  expect hint_for(round.survey, "A1 D1 A4 D4")
+  var game = Game.new(paddy, 23)
+  for line in grid.lines(4) { _ = game.fly(line.plots[0], line.direction) }
+  expect hint_for(game.survey, "A1 D1 A4 D4")
     .starts_with("I can't get any more from your passes, and no other pass would help.")
 }
 

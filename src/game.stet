@@ -63,18 +63,18 @@ pub fn Game.resume(truth: Field, allowance: Size, made: Moves) -> Game {
     }
   }
 
-  var round = Game.new(truth, allowance)
+  var game = Game.new(truth, allowance)
   for done, flight in made.flights {
-    invariant round.survey.passes.size == done and every index, pass in round.survey.passes {
+    invariant game.survey.passes.size == done and every index, pass in game.survey.passes {
       pass.line
           == Line.through(truth.side, made.flights[index].origin, made.flights[index].direction)
         and grid.is_inside(truth.side, made.flights[index].origin)
     }
 
-    _ = round.fly(flight.origin, flight.direction)
+    _ = game.fly(flight.origin, flight.direction)
   }
 
-  Game { ..round, marks: marks_after(made.markings, round.survey), markings: made.markings }
+  Game { ..game, marks: marks_after(made.markings, game.survey), markings: made.markings }
 }
 
 pub spec fn Game.was_left_after(self, made: Moves) -> Bool {

@@ -38,47 +38,45 @@ test "a hint never repeats what's already marked" (seed: Int, soils: [Soil; 25])
 test "following the hints wins any field, in par" (level: Level, number: FieldNumber) {
   set_time_limit(120s)
   dealt = puzzle.deal(level, number)
-  var round = dealt.start()
-  while not round.is_watered {
-    match choose(round.survey, round.marks, round.charges_left() > 0) {
-      :deduction(found) => round.mark(found.plots, found.soil)
-      :fly(line) => _ = round.fly(line.plots[0], line.direction)
-      :ready_to_water => round.water()
+  var game = dealt.start()
+  while not game.is_watered {
+    match choose(game.survey, game.marks, game.charges_left() > 0) {
+      :deduction(found) => game.mark(found.plots, found.soil)
+      :fly(line) => _ = game.fly(line.plots[0], line.direction)
+      :ready_to_water => game.water()
       :wrong_marks(_) | :guess(_) => panic("the hints led astray")
     }
   }
 
-  expect round.is_won() and round.survey.passes.size == dealt.par()
+  expect game.is_won() and game.survey.passes.size == dealt.par()
 }
 
 test "after a bad start, the hints lead to a win or a flat battery" (level: Level, seed: Int) {
   set_time_limit(120s)
   var rng = random.new(seed)
-  var round = puzzle.deal(level, rng.between(1, 999_999)).start()
+  var game = puzzle.deal(level, rng.between(1, 999_999)).start()
   for line in rng.sample(grid.lines(level.side), rng.between(0, level.allowance)) {
-    _ = round.fly(line.plots[0], line.direction)
+    _ = game.fly(line.plots[0], line.direction)
   }
 
-  for plot in grid.plots(level.side) { round.mark([plot], Soil.all[rng.below(3)]) }
-  while not round.is_watered {
-    shown = choose(round.survey, round.marks, round.charges_left() > 0)
-    if shown is :fly(_) | :guess(_) {
-      expect has_marked_all_that_follows(round.survey, round.marks)
-    }
+  for plot in grid.plots(level.side) { game.mark([plot], Soil.all[rng.below(3)]) }
+  while not game.is_watered {
+    shown = choose(game.survey, game.marks, game.charges_left() > 0)
+    if shown is :fly(_) | :guess(_) { expect has_marked_all_that_follows(game.survey, game.marks) }
 
     match shown {
-      :wrong_marks(plots) => round.mark(plots, :unknown)
-      :deduction(found) => round.mark(found.plots, found.soil)
-      :fly(line) => _ = round.fly(line.plots[0], line.direction)
-      :ready_to_water => round.water()
+      :wrong_marks(plots) => game.mark(plots, :unknown)
+      :deduction(found) => game.mark(found.plots, found.soil)
+      :fly(line) => _ = game.fly(line.plots[0], line.direction)
+      :ready_to_water => game.water()
       :guess(obstacle) => {
-        expect obstacle == :flat_battery and round.charges_left() == 0
+        expect obstacle == :flat_battery and game.charges_left() == 0
         return
       }
     }
   }
 
-  expect round.is_won()
+  expect game.is_won()
 }
 
 fn has_marked_all_that_follows(known: Survey, marks: Chart) -> Bool {

@@ -78,13 +78,12 @@ pub fn Puzzle.is_decided_in_play(self) -> ProofOnly<Bool> {
   // None is refused, and what the player has then been told leaves only one answer.
   claim succeeds and result
 
-  var round = @start()
+  var game = @start()
   for index, pass in @solution.passes {
-    invariant round.allowance == @level.allowance
-      and round.survey.passes == @solution.passes[..index]
+    invariant game.allowance == @level.allowance and game.survey.passes == @solution.passes[..index]
 
-    _ = round.fly(pass.line.plots[0], pass.line.direction)
+    _ = game.fly(pass.line.plots[0], pass.line.direction)
   }
 
-  proof_only(round.survey.determines(@truth))
+  proof_only(game.survey.determines(@truth))
 }

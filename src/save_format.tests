@@ -92,14 +92,13 @@ test "no edit that's accepted gives a false total or overdraws the battery" {
       open = book.last_open() else continue
       dealt = puzzle.deal(open.field.level, open.field.number)
       var honest = App.new(dealt)
-      round = App.new(dealt, book).game
-      for pass in round.survey.passes {
+      game = App.new(dealt, book).game
+      for pass in game.survey.passes {
         (honest.cursor, honest.direction) = (pass.line.plots[0], pass.line.direction)
         _ = type_keys(edit honest, "\r")
       }
 
-      expect round.survey == honest.game.survey
-        and round.charges_left() == honest.game.charges_left()
+      expect game.survey == honest.game.survey and game.charges_left() == honest.game.charges_left()
       resumed += 1
     }
   }

@@ -136,13 +136,13 @@ fn key_legend(state: App) {
   }
 }
 
-fn battery(round: Game) {
-  left = round.charges_left()
+fn battery(game: Game) {
+  left = game.charges_left()
   ui.column(() => {
-    ui.label("Battery: {left} of {round.allowance} passes left")
+    ui.label("Battery: {left} of {game.allowance} passes left")
     ui.styled_text([
       Run { text: "■".repeat(left), style: Style { color: :green } },
-      Run { text: "·".repeat(round.allowance - left), style: muted },
+      Run { text: "·".repeat(game.allowance - left), style: muted },
     ])
   })
 }
@@ -164,18 +164,18 @@ fn lines_at_cursor(state: App) {
 }
 
 // Compares the plots that are marked dry on a line with its total.
-fn reading(round: Game, line: Line) -> Run {
-  pass = round.survey.pass_along(line) else return Run { text: "not flown", style: muted }
-  look = board.verdict_look(round.marks.verdict(pass))
+fn reading(game: Game, line: Line) -> Run {
+  pass = game.survey.pass_along(line) else return Run { text: "not flown", style: muted }
+  look = board.verdict_look(game.marks.verdict(pass))
   Run {
-    text: "{round.marks.count(line, :dry)} of {pass.total} dry {look.symbol}",
+    text: "{game.marks.count(line, :dry)} of {pass.total} dry {look.symbol}",
     style: look.style,
   }
 }
 
 fn harvest(state: App) {
-  round = state.game
-  (headline, color) = if round.is_won() {
+  game = state.game
+  (headline, color) = if game.is_won() {
     ("A perfect survey!", Color.green)
   } else {
     ("Not quite right.", Color.yellow)
@@ -191,10 +191,10 @@ fn harvest(state: App) {
       look = board.outcome_look(outcome)
       ui.styled_text([
         Run { text: " {look.symbol} ", style: look.style },
-        Run { text: " {"{round.count(outcome)}".pad_start(2)} {words.outcome(outcome)}" },
+        Run { text: " {"{game.count(outcome)}".pad_start(2)} {words.outcome(outcome)}" },
       ])
     }
   )
-  ui.text(words.score(round, state.par, state.hints_taken))
-  ui.text("The farmer says: \"{words.farmer_says(round)}\"")
+  ui.text(words.score(game, state.par, state.hints_taken))
+  ui.text("The farmer says: \"{words.farmer_says(game)}\"")
 }

@@ -40,9 +40,9 @@ pub table refusal(reason: Refusal) -> Str {
 
 const saving_failed = "Saving has failed."
 
-pub fn field_question(question: FieldQuestion, round: Game, stake: Stake) -> Text {
+pub fn field_question(question: FieldQuestion, game: Game, stake: Stake) -> Text {
   match question {
-    :water => water_question(round)
+    :water => water_question(game)
     :new_field => new_field_question(stake)
     :quit => quit_question(stake)
   }
@@ -55,9 +55,9 @@ pub fn round_question(question: RoundQuestion, stake: Stake) -> Text {
   }
 }
 
-fn water_question(round: Game) -> Text {
-  marked = grid.plots(round.survey.side).count(plot => round.marks.soil[plot] == :dry)
-  unmet = round.survey.passes.count(pass => round.marks.verdict(pass) != :agrees)
+fn water_question(game: Game) -> Text {
+  marked = grid.plots(game.survey.side).count(plot => game.marks.soil[plot] == :dry)
+  unmet = game.survey.passes.count(pass => game.marks.verdict(pass) != :agrees)
   question = "Water the {marked.with_noun("plot", "plots")} marked dry, and end the round?"
   if unmet == 0 { return question }
   "{question} {unmet.with_noun("total doesn't", "totals don't")} agree with your marks."
@@ -111,11 +111,11 @@ pub fn stars_earned(stars: Stars, is_practice: Bool) -> Text {
 }
 
 // Beating par means nothing with the wrong answer, so only a win is compared with it.
-pub fn score(round: Game, par: Size, hints: Size) -> Text {
-  passes = round.survey.passes.size
+pub fn score(game: Game, par: Size, hints: Size) -> Text {
+  passes = game.survey.passes.size
   flown = "You flew {passes.with_noun("pass", "passes")}"
   help = if hints == 0 { "no hints" } else { hints.with_noun("hint", "hints") }
-  if not round.is_won() { return "{flown}, and took {help}." }
+  if not game.is_won() { return "{flown}, and took {help}." }
   margin = match (passes - par).sign() {
     0 => "right on par"
     1 => "{passes - par} over par"
@@ -125,16 +125,16 @@ pub fn score(round: Game, par: Size, hints: Size) -> Text {
   "{flown}, {margin}, and took {help}."
 }
 
-pub fn farmer_says(round: Game) -> Str {
-  if round.is_won() {
+pub fn farmer_says(game: Game) -> Str {
+  if game.is_won() {
     return "Every thirsty plot, and not a drop wasted. Come for dinner at harvest!"
   }
 
-  if round.count(:withered) == 0 {
+  if game.count(:withered) == 0 {
     return "The rice will live, but that was a lot of water to carry."
   }
 
-  if round.count(:withered) < round.count(:saved) {
+  if game.count(:withered) < game.count(:saved) {
     return "We saved most of it. A pity about the rest."
   }
 
