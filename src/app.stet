@@ -7,14 +7,13 @@ import ./hint { Hint }
 import ./logbook { Logbook, Round, State, Stars }
 import ./moves { Moves }
 import ./page { Page, Stake }
-import ./puzzle { FieldId, FieldNumber, Level, Puzzle }
+import ./puzzle { FieldId, Puzzle }
 import ./save { Failure, Saves }
 import ./words
 
 pub data App {
   game: Game,
-  level: Level,
-  number: FieldNumber,
+  field_id: FieldId,
   // How many passes the surveyor needed for this field.
   par: Size,
   book: Logbook = Logbook.new(),
@@ -47,7 +46,7 @@ pub spec fn App.looks_like(self, other: App) -> Bool {
 // Returns whether this has all that the player has done, or if the field is watered, the result.
 pub spec fn App.is_described_by(self, round: Round) -> Bool {
   passes = @game.survey.passes.size
-  round.field == @field_id() and round.hints == @hints_taken and match round.state {
+  round.field == @field_id and round.hints == @hints_taken and match round.state {
     :open(made) => @game.was_left_after(made)
     :dropped(flights) => @game.was_left_after(Moves { flights })
     :won(flown) => @game.is_won() and flown == passes
@@ -58,7 +57,7 @@ pub spec fn App.is_described_by(self, round: Round) -> Bool {
 // Returns whether the logbook has this round as it is now, unless it's practice or is untouched.
 pub spec fn App.is_kept(self) -> Bool {
   opaque
-  match @book.round_on(@field_id()) {
+  match @book.round_on(@field_id) {
     some(kept) => if @is_practice { kept.is_closed() } else { @is_described_by(kept.value) }
     none => not @is_practice and @hints_taken == 0 and @game.was_left_after(Moves {})
   }
@@ -67,9 +66,10 @@ pub spec fn App.is_kept(self) -> Bool {
 // Returns whether this round and the kept ones suit their levels, as those in a save have to.
 pub spec fn App.fits_levels(self) -> Bool {
   opaque
-  @game.survey.side == @level.side
-    and @game.allowance == @level.allowance
-    and @level.can_have_par(@par)
+  level = @field_id.level
+  @game.survey.side == level.side
+    and @game.allowance == level.allowance
+    and level.can_have_par(@par)
     and @book.is_possible()
 }
 
@@ -77,7 +77,7 @@ pub spec fn App.fits_levels(self) -> Bool {
 pub fn App.new(dealt: Puzzle, take book: Logbook = Logbook.new()) -> App {
   claim result.is_consistent()
   claim result.hint is none
-  claim result.field_id() == dealt.id() and result.par == dealt.par() and result.book == old book
+  claim result.field_id == dealt.id() and result.par == dealt.par() and result.book == old book
   claim result.game.continues(dealt.start()) and not result.game.is_watered
   claim result.is_kept() and (result.fits_levels() or not (old book).is_possible())
 
@@ -91,8 +91,8 @@ pub fn App.new(dealt: Puzzle, take book: Logbook = Logbook.new()) -> App {
   // A round that was left open comes back exactly.
   claim every left: App {
     if left.is_kept()
-        and left.book.round_on(left.field_id()) == found
-        and left.field_id() == dealt.id()
+        and left.book.round_on(left.field_id) == found
+        and left.field_id == dealt.id()
         and left.game.continues(dealt.start())
         and not left.is_practice
         and not left.game.is_watered {
@@ -103,8 +103,7 @@ pub fn App.new(dealt: Puzzle, take book: Logbook = Logbook.new()) -> App {
   kept = book.round_on(dealt.id())
   fresh = App {
     game: dealt.start(),
-    level: dealt.level,
-    number: dealt.number,
+    field_id: dealt.id(),
     par: dealt.par(),
     book,
     message: words.welcome,
@@ -115,8 +114,6 @@ pub fn App.new(dealt: Puzzle, take book: Logbook = Logbook.new()) -> App {
   game = dealt.resume(made) catch _ { panic("a kept round's moves are possible") }
   App { ..fresh, game, hints_taken: round.hints, message: words.welcome_back(round.value) }
 }
-
-pub fn App.field_id(self) -> FieldId { FieldId { level: @level, number: @number } }
 
 // Returns this round as the logbook would keep it.
 pub fn App.round(self) -> Round {
@@ -132,7 +129,7 @@ pub fn App.round(self) -> Round {
     :lost(passes)
   }
 
-  Round { field: @field_id(), par: @par, hints: @hints_taken, state }
+  Round { field: @field_id, par: @par, hints: @hints_taken, state }
 }
 
 // So the save tells nothing of an open round's field.
@@ -173,7 +170,7 @@ pub fn App.drop_round(edit self, dropped: FieldId) {
   kept = @book.round_on(dropped) else return
   if not kept.is_open() { return }
   @book.drop_round(dropped)
-  if dropped == @field_id() {
+  if dropped == @field_id {
     @game.clear_marks()
     @hint = none
   }

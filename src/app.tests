@@ -1,3 +1,4 @@
+import ./puzzle { FieldNumber }
 import ./screens { fly, mark_dry, type_keys }
 
 fn nursery(number: FieldNumber, book: Logbook = Logbook.new()) -> App {

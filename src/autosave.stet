@@ -26,7 +26,7 @@ pub fn handle(edit state: App, key: Key) {
 
   // No key changes a closed round, or any round but the one that's being played or dropped.
   claim every field: FieldId {
-    if (field != state.field_id() and not asks_to_drop(was, key, field))
+    if (field != state.field_id and not asks_to_drop(was, key, field))
         or (was.book.round_on(field) is some(kept) and kept.is_closed()) {
       state.book.round_on(field) == was.book.round_on(field)
     }
@@ -41,7 +41,7 @@ pub fn handle(edit state: App, key: Key) {
   claim every field: FieldId {
     if was.is_kept() and was.book.round_on(field) is some(kept) and kept.is_dropped() {
       state.book.round_on(field) == kept
-        or (field == state.field_id() and not state.is_described_by(kept.value))
+        or (field == state.field_id and not state.is_described_by(kept.value))
     }
   }
 

@@ -37,7 +37,7 @@ test "each pass puts its exact total at the end of its own line, and spoils no o
   var lines = grid.lines(side), expected = Set<Total>()
   rng.shuffle(edit lines)
 
-  var state = App { game: Game.new(paddy, lines.size), level: :nursery, number: 1, par: 1 }
+  var state = screens.app_playing(Game.new(paddy, lines.size))
   for plot in grid.plots(side) { state.game.mark([plot], Soil.all[rng.below(3)]) }
   for line in lines {
     (state.cursor, state.direction) = (line.plots[rng.below(line.plots.size)], line.direction)

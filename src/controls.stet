@@ -13,7 +13,7 @@ fn play(edit state: App, key: Key) {
   spec was = old state
   claim state.book == was.book
     and state.save_failure == was.save_failure
-    and state.field_id() == was.field_id()
+    and state.field_id == was.field_id
     and state.par == was.par
     and state.is_practice == was.is_practice
   claim state.game.continues(was.game) and state.game.is_watered == was.game.is_watered
@@ -72,7 +72,7 @@ fn answer(edit state: App, question: FieldQuestion, key: Key) {
   state.page = :field(none)
   match question {
     :water => if key == :char('y') { state.game.water() }
-    :new_field => if chosen_level(key, state.level) is some(level) {
+    :new_field => if chosen_level(key, state.field_id.level) is some(level) {
       go_to(edit state, state.book.unplayed_from(FieldId { level, number: puzzle.random_number() }))
     }
     :quit => if key == :char('y') { ui.quit() }
@@ -133,14 +133,14 @@ fn answer_in_logbook(edit state: App, row: Size, question: RoundQuestion, key: K
 
 fn go_to(edit state: App, wanted: FieldId) {
   spec was = old state
-  claim state.field_id() == wanted
+  claim state.field_id == wanted
     and state.book == was.book
     and state.save_failure == was.save_failure
   claim state.is_consistent() and state.is_kept() and state.hint is none
-  claim not state.game.is_watered and state.game.allowance == state.level.allowance
+  claim not state.game.is_watered and state.game.allowance == state.field_id.level.allowance
   claim if was.fits_levels() { state.fits_levels() }
   claim if state.is_practice or was.book.round_on(wanted) is none {
-    state.game.charges_left() == state.level.allowance
+    state.game.charges_left() == state.field_id.level.allowance
   }
 
   next = App.new(puzzle.deal(wanted.level, wanted.number), state.book)
@@ -197,7 +197,7 @@ pub fn press(edit state: App, key: Key) -> Followup {
     or state.hints_taken == was.hints_taken
     or (state.hints_taken == was.hints_taken + 1 and not was.game.is_watered)
   claim is_dealing
-    or (state.field_id() == was.field_id()
+    or (state.field_id == was.field_id
       and state.par == was.par
       and state.is_practice == was.is_practice)
   claim state.save_failure == was.save_failure
@@ -217,11 +217,13 @@ pub fn press(edit state: App, key: Key) -> Followup {
 
   // A field starts unwatered, with its level's whole battery or else as its round was left.
   claim if is_dealing {
-    not state.game.is_watered and state.is_kept() and state.game.allowance == state.level.allowance
+    not state.game.is_watered
+      and state.is_kept()
+      and state.game.allowance == state.field_id.level.allowance
   }
 
-  claim if is_dealing and (state.is_practice or was.book.round_on(state.field_id()) is none) {
-    state.game.charges_left() == state.level.allowance
+  claim if is_dealing and (state.is_practice or was.book.round_on(state.field_id) is none) {
+    state.game.charges_left() == state.field_id.level.allowance
   }
 
   claim if was.fits_levels() { state.fits_levels() }
@@ -229,8 +231,8 @@ pub fn press(edit state: App, key: Key) -> Followup {
   // A new field is one that's neither listed nor dropped, as long as its level has one.
   claim every number: FieldNumber {
     if asks_for_new_field(was, key)
-        and was.book.round_on(FieldId { level: state.level, number }) is none {
-      was.book.round_on(state.field_id()) is none
+        and was.book.round_on(FieldId { ..state.field_id, number }) is none {
+      was.book.round_on(state.field_id) is none
     }
   }
 

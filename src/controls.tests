@@ -186,7 +186,7 @@ test "the screen agrees with a plain model after every key" (seed: Int) {
   var rng = random.new(seed)
   side = rng.between(2, 8)
   paddy = field.grow(side, 2, rng.between(2, side * side), edit rng)
-  var state = App { game: Game.new(paddy, battery), level: :nursery, number: 1, par: 1 }
+  var state = screens.app_playing(Game.new(paddy, battery))
   var model = Model {
     side,
     ditches: places_of(paddy.ditches),

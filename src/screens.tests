@@ -5,8 +5,10 @@ import colors { ColorSupport }
 import extra/term_ui as ui
 import extra/tui { Frame, Run }
 import ./app { App }
+import ./game { Game }
 import ./grid { Direction }
 import ./logbook { Logbook }
+import ./puzzle { FieldId }
 import ./save { Saves }
 import ./view
 
@@ -23,6 +25,11 @@ pub NoFile is Saves {
   fn store(self, _book: Logbook) -> Saves.store { :stored }
 
   fn place(self) -> Text { "nowhere" }
+}
+
+// Returns the interface on a field that a test has made, which it calls nursery 1.
+pub fn app_playing(take game: Game, par: Size = 1) -> App {
+  App { game, field_id: FieldId { level: :nursery, number: 1 }, par }
 }
 
 // Types these keys, and returns what's then on the screen. A Session needs no terminal.

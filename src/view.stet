@@ -14,6 +14,7 @@ import ./help
 import ./legend
 import ./logbook_page
 import ./page { FieldQuestion, RoundQuestion }
+import ./puzzle { FieldId }
 import ./save { Failure, Saves }
 import ./words
 
@@ -88,9 +89,10 @@ fn show_logbook(state: App, row: Size, question: RoundQuestion?) {
 }
 
 fn title(state: App) {
+  FieldId { level, number } = state.field_id
   ui.styled_text([
     Run { text: " Passes Over the Paddy", style: Style { color: :green, bold: true } },
-    Run { text: "   {state.level.name} field {state.number}, par {state.par}", style: muted },
+    Run { text: "   {level.name} field {number}, par {state.par}", style: muted },
     Run { text: if state.is_practice { ", practice " } else { " " } },
     if state.is_unsaved() { not_saved } else { Run { text: "" } },
   ])

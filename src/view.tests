@@ -4,14 +4,13 @@ import extra/tui { Color, Event, Key, Mods }
 import ./field { Field }
 import ./helpers { field_of }
 import ./hint { Hint }
-import ./puzzle
 import ./save { Saves }
 import ./screens { down, frame_after, left, right, type_keys, up }
 
 with Saves = screens.NoFile {}
 
 fn small_app() -> App {
-  App { game: Game.new(field_of("D#.. .#.. .##. ...D"), 6), level: :nursery, number: 1, par: 4 }
+  screens.app_playing(Game.new(field_of("D#.. .#.. .##. ...D"), 6), par: 4)
 }
 
 // Returns the same field, after a round on it has been closed.
@@ -202,7 +201,7 @@ test "n deals a fresh field at the chosen level" {
   var state = small_practice()
   expect type_keys(edit state, "\rhn").contains("Give up this field")
   expect type_keys(edit state, "3").contains("valley field")
-  expect state == App.new(puzzle.deal(:valley, state.number), small_practice().book)
+  expect state == App.new(puzzle.deal(:valley, state.field_id.number), small_practice().book)
   expect type_keys(edit state, "wyn\r").contains("18 of 18 passes left")
 }
 
