@@ -1,20 +1,4 @@
-import ./puzzle { FieldNumber }
-import ./screens { fly, mark_dry, type_keys }
-
-fn nursery(number: FieldNumber, book: Logbook = Logbook.new()) -> App {
-  App.new(puzzle.deal(:nursery, number), book)
-}
-
-fn after(keys: Str, number: FieldNumber, book: Logbook = Logbook.new()) -> App {
-  var state = nursery(number, book)
-  _ = type_keys(edit state, keys)
-  state
-}
-
-fn screen_after(keys: Str, number: FieldNumber, book: Logbook = Logbook.new()) -> Text {
-  var state = nursery(number, book)
-  type_keys(edit state, keys)
-}
+import ./screens { after, fly, mark_dry, nursery, screen_after, type_keys }
 
 test "a round is kept from its first pass, mark, hint or watering" {
   expect after(each("\r", "x", "xu", "h", "wy"), 2).book.rounds.size == 1
@@ -23,10 +7,11 @@ test "a round is kept from its first pass, mark, hint or watering" {
 
 test "the reveal shows a star for the win, one for par and one for no hints" {
   dry = mark_dry("B4 C4 D4 A5 B5 D5")
-  expect screen_after(fly("1 2 3 4 5 A B C") + dry + "wy", 4).contains("★★★ 3 stars")
-  expect screen_after(fly("1 2 3 4 5 A B C D") + dry + "wy", 4).contains("★★☆ 2 stars")
-  expect screen_after("h" + fly("1 2 3 4 5 A B C D") + dry + "wy", 4).contains("★☆☆ 1 star")
-  expect screen_after("wy", 4).contains("☆☆☆ no stars")
+  expect screen_after(fly("1 2 3 4 5 A B C") + dry + "wy", nursery(4)).contains("★★★ 3 stars")
+  expect screen_after(fly("1 2 3 4 5 A B C D") + dry + "wy", nursery(4)).contains("★★☆ 2 stars")
+  expect screen_after("h" + fly("1 2 3 4 5 A B C D") + dry + "wy", nursery(4))
+    .contains("★☆☆ 1 star")
+  expect screen_after("wy", nursery(4)).contains("☆☆☆ no stars")
 }
 
 test "n leaves the old round open, with no warning, and it comes back as it was" {
@@ -61,8 +46,8 @@ test "a closed field is practice, which starts afresh, earns nothing and isn't k
 
 test "practice warns only once it has a pass to lose" {
   book = after("wy", 3).book
-  expect screen_after("\rn", 3, book).contains("Give up this field")
-  expect screen_after(each("xh", "\rwy") + "n", 3, book).contains("Which field next?")
+  expect screen_after("\rn", nursery(3, book)).contains("Give up this field")
+  expect screen_after(each("xh", "\rwy") + "n", nursery(3, book)).contains("Which field next?")
 }
 
 // Returns a logbook whose round on nursery 2 was dropped after these keys.
@@ -81,7 +66,8 @@ test "a dropped round comes back with its passes and hints, and without its mark
   book = dropped_after(fly("3 B") + mark_dry("A1 B1") + "h")
   back = nursery(2, book)
   expect back.game == after(fly("3 B"), 2).game and back.hints_taken == 1 and not back.is_practice
-  expect screens.side_panel(screen_after("", 2, book)).contains("passes and hints still count")
+  expect screens.side_panel(screen_after("", nursery(2, book)))
+    .contains("passes and hints still count")
 }
 
 test "a dropped round is listed again from its next pass, mark, hint or watering" {

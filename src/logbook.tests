@@ -1,9 +1,9 @@
 import ./puzzle { FieldNumber }
 
-fn nursery(number: FieldNumber) -> FieldId { FieldId { level: :nursery, number } }
+fn nursery_id(number: FieldNumber) -> FieldId { FieldId { level: :nursery, number } }
 
 fn round_of(number: FieldNumber, state: State) -> Round {
-  Round { field: nursery(number), par: 8, hints: 0, state }
+  Round { field: nursery_id(number), par: 8, hints: 0, state }
 }
 
 fn book_of(rounds: [Round]) -> Logbook {
@@ -29,7 +29,7 @@ test "a round that changes goes to the end, and a closed one never changes" {
   book =
     book_of([round_of(1, open), round_of(2, :lost(3)), round_of(3, open), round_of(1, :won(8))])
   expect book.rounds.map(round => round.field.number) == [2, 3, 1]
-  expect book.last_open()?.field == nursery(3)
+  expect book.last_open()?.field == nursery_id(3)
 
   var later = copy book
   later.keep(round_of(each(1, 2), each(open, :won(1), :lost(1))))
@@ -45,7 +45,7 @@ test "the same number on another level is another round" {
 
 test "a field that's in the logbook is passed over, even the last" {
   book = book_of([1, 5, 6, 999_999].map(number => round_of(number, :open(Moves {}))))
-  expect [4, 5, 999_999].map(number => book.unplayed_from(nursery(number)).number) == [4, 7, 2]
+  expect [4, 5, 999_999].map(number => book.unplayed_from(nursery_id(number)).number) == [4, 7, 2]
   expect book.unplayed_from(FieldId { level: :delta, number: 5 }).number == 5
 }
 
@@ -54,19 +54,20 @@ test "a dropped round leaves the list, and keeps only its passes and hints" {
   played = State.open(Moves { flights, markings: [moves.Marking { plots: [1], soil: :dry }] })
   var book =
     book_of([round_of(1, played), round_of(2, :won(8)), Round { ..round_of(3, played), hints: 2 }])
-  book.drop_round(nursery(3))
+  book.drop_round(nursery_id(3))
   expect book.listed().map(round => round.field.number) == [2, 1]
   expect book.listed_count() == 2
-  expect [0, 1, 2].map(row => book.listed_at(row)?.field) == [nursery(2), nursery(1), none]
-  expect book.round_on(nursery(3))?.value == Round { ..round_of(3, :dropped(flights)), hints: 2 }
-  expect book.last_open()?.field == nursery(1) and book.unplayed_from(nursery(3)) == nursery(4)
+  expect [0, 1, 2].map(row => book.listed_at(row)?.field) == [nursery_id(2), nursery_id(1), none]
+  expect book.round_on(nursery_id(3))?.value == Round { ..round_of(3, :dropped(flights)), hints: 2 }
+  expect book.last_open()?.field == nursery_id(1)
+    and book.unplayed_from(nursery_id(3)) == nursery_id(4)
   expect book.tally(:nursery) == Tally { won: 1, closed: 1, stars: 3, run: 1, best_run: 1 }
 }
 
 test "only an open round can be dropped" {
   book = book_of([round_of(1, :won(8)), round_of(2, :lost(8)), round_of(3, :dropped([]))])
   var later = copy book
-  later.drop_round(nursery(each(1, 2, 3, 4)))
+  later.drop_round(nursery_id(each(1, 2, 3, 4)))
   expect later == book
 }
 

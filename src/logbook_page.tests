@@ -1,17 +1,11 @@
 import ./app { App }
 import ./puzzle { FieldId, FieldNumber }
-import ./screens { down, fly, mark_dry, rows, type_keys, up }
-
-fn nursery(number: FieldNumber, book: Logbook = Logbook.new()) -> App {
-  App.new(puzzle.deal(:nursery, number), book)
-}
+import ./screens { after, down, fly, mark_dry, nursery, rows, type_keys, up }
 
 // Returns a practice round on nursery 3, which was lost after nursery 1 was left open.
 fn practice() -> App {
-  var open = nursery(1)
-  _ = type_keys(edit open, fly("1"))
-  var lost = nursery(3, open.book)
-  _ = type_keys(edit lost, "hwy")
+  open = after(fly("1"), 1)
+  lost = after("hwy", 3, open.book)
   nursery(3, lost.book)
 }
 
@@ -85,13 +79,9 @@ test "a long list scrolls to its last round and back, and fits the screen" {
 }
 
 // Returns the game on the last of these fields, after the same keys have been typed on each.
-fn played(numbers: [FieldNumber], keys: Str) -> App {
+fn played_on_each(numbers: [FieldNumber], keys: Str) -> App {
   var state = nursery(1)
-  for number in numbers {
-    state = nursery(number, state.book)
-    _ = type_keys(edit state, keys)
-  }
-
+  for number in numbers { state = after(keys, number, state.book) }
   state
 }
 
@@ -122,7 +112,7 @@ test "d asks first, and any key but y goes back to the list" {
 }
 
 test "after a drop the choice moves down, or else up" {
-  var state = played([1, 3, 4], "o")
+  var state = played_on_each([1, 3, 4], "o")
   expect numbers_on(type_keys(edit state, "l")) == "▸ 4, 3, 1"
   expect numbers_on(type_keys(edit state, "{down}dy")) == "4, ▸ 1"
   expect numbers_on(type_keys(edit state, "dy")) == "▸ 4"
@@ -130,7 +120,7 @@ test "after a drop the choice moves down, or else up" {
 }
 
 test "d on a closed round only says that it can't be dropped, until the next key" {
-  var state = played(
+  var state = played_on_each(
     each([2], [2, 3, 4] + List.filled_by(20, index => 5 + index)),
     each("wy", mark_dry("C3 D3 C4 E4 D5") + "wy"),
   )
@@ -143,28 +133,28 @@ test "d on a closed round only says that it can't be dropped, until the next key
 }
 
 test "d goes back from an empty logbook, even one whose rounds were dropped" {
-  var state = played([1], each("", "xldy "))
+  var state = played_on_each([1], each("", "xldy "))
   playing = type_keys(edit state, "\t")
   expect type_keys(edit state, "l" + each("d", "\r")) == playing
 }
 
 test "dropping the round that's being played clears its marks and hint, and gives nothing back" {
-  var state = played([2], fly("3 B") + each("", mark_dry("A1 B1")) + "h")
+  var state = played_on_each([2], fly("3 B") + each("", mark_dry("A1 B1")) + "h")
   _ = type_keys(edit state, "ldy u")
-  expect state.game == played([2], fly("3 B")).game and state.hints_taken == 1
+  expect state.game == played_on_each([2], fly("3 B")).game and state.hints_taken == 1
   expect state.hint is none and state.book.listed().is_empty()
   expect rows(type_keys(edit state, "hl"))[7] == "▸ nursery 2 open 2 9 2 -"
 }
 
 test "dropping another round leaves the one that's being played as it is" {
-  var state = played([1, 2], "\rxh")
+  var state = played_on_each([1, 2], "\rxh")
   playing = type_keys(edit state, "\t")
   expect type_keys(edit state, "l{down}dy ") == playing
   expect numbers_on(type_keys(edit state, "l")) == "▸ 2"
 }
 
 test "a drop neither recharges the battery nor wins back a star" {
-  var state = played([2], "h" + fly("1 2 3 4 5 A B C D E") + "\\\r/\r")
+  var state = played_on_each([2], "h" + fly("1 2 3 4 5 A B C D E") + "\\\r/\r")
   expect type_keys(edit state, "ldy {down}\r").contains("The battery is flat.")
   expect type_keys(edit state, mark_dry("C3 D3 C4 E4 D5") + "wy").contains("★☆☆ 1 star")
 }

@@ -3,46 +3,37 @@ import ./app { App }
 import ./helpers { at }
 import ./moves { Flight, Marking, Moves }
 import ./puzzle { FieldId }
-import ./screens { fly, mark_dry, type_keys }
+import ./screens { after, fly, mark_dry, type_keys }
 
 // Returns a logbook with a won round, a lost one and an open one.
-fn played() -> Logbook {
-  var book = Logbook.new()
-  for (number, keys) in [
-    (2, mark_dry("C3 D3 C4 E4 D5") + "wy"),
-    (3, "\rwy"),
-    (1, fly("2 C") + "Oh"),
-  ] {
-    var state = App.new(puzzle.deal(:nursery, number), book)
-    _ = type_keys(edit state, keys)
-    book = state.book
-  }
-
-  book
+fn sample_book() -> Logbook {
+  won = after(mark_dry("C3 D3 C4 E4 D5") + "wy", 2)
+  lost = after("\rwy", 3, won.book)
+  after(fly("2 C") + "Oh", 1, lost.book).book
 }
 
-fn played_and_dropped() -> Logbook {
-  var book = played()
+fn sample_book_with_drop() -> Logbook {
+  var book = sample_book()
   book.drop_round(FieldId { level: :nursery, number: 1 })
   book
 }
 
 test "a logbook reads back" {
-  book = each(Logbook.new(), played(), played_and_dropped())
+  book = each(Logbook.new(), sample_book(), sample_book_with_drop())
   expect decode(encode(book)) == book
 }
 
-// The game wrote these bytes for `played()` before rounds could be dropped.
+// The game wrote these bytes for `sample_book()` before rounds could be dropped.
 const first_save = "3f8dc81181ed806384e505c74a3e6d767c82766b447c02c07310c1c7d800090084e505c74a3e"
   + "6d767c82766b447c03c07310c10f9101070084e505c74a3e6d767c82766b447c01c07310c197"
   + "1782771ae1f6a1025420683145020a121a22c03ef9a20207183043c0755908c0df27020801"
 
 test "a save from the first game that kept rounds still loads" {
-  expect decode(codec.from_hex(first_save) else panic("it isn't hex")) == played()
+  expect decode(codec.from_hex(first_save) else panic("it isn't hex")) == sample_book()
 }
 
 test "a save that's cut short, added to or changed in any bit is damaged" {
-  saved = encode(played())
+  saved = encode(sample_book())
   expect decode("hello") is none and decode(saved + [0]) is none
   for at_byte, byte in saved {
     expect decode(saved[..at_byte]) is none
@@ -82,7 +73,7 @@ test "a round that couldn't be played is damage, even under the right checksum" 
 
 test "no edit that's accepted gives a false total or overdraws the battery" {
   set_time_limit(120s)
-  contents = copy encode(played())[checksum_size..]
+  contents = copy encode(sample_book())[checksum_size..]
   var resumed = 0
   for at_byte, byte in contents {
     for bit in 0..8 {

@@ -7,8 +7,9 @@ import extra/tui { Frame, Run }
 import ./app { App }
 import ./game { Game }
 import ./grid { Direction }
+import ./helpers { field_of }
 import ./logbook { Logbook }
-import ./puzzle { FieldId }
+import ./puzzle { FieldId, FieldNumber }
 import ./save { Saves }
 import ./view
 
@@ -32,6 +33,14 @@ pub fn app_playing(take game: Game, par: Size = 1) -> App {
   App { game, field_id: FieldId { level: :nursery, number: 1 }, par }
 }
 
+pub fn small_app() -> App {
+  app_playing(Game.new(field_of("D#.. .#.. .##. ...D"), 6), par: 4)
+}
+
+pub fn nursery(number: FieldNumber, book: Logbook = Logbook.new()) -> App {
+  App.new(puzzle.deal(:nursery, number), book)
+}
+
 // Types these keys, and returns what's then on the screen. A Session needs no terminal.
 pub fn frame_after(edit state: App, keys: Str) -> Frame {
   var session = ui.Session.new((80, 24))
@@ -42,6 +51,18 @@ pub fn frame_after(edit state: App, keys: Str) -> Frame {
 }
 
 pub fn type_keys(edit state: App, keys: Str) -> Text { frame_after(edit state, keys).text() }
+
+pub fn screen_after(keys: Str, start: App = small_app()) -> Text {
+  var state = copy start
+  type_keys(edit state, keys)
+}
+
+// Returns the game on this nursery field, once these keys have been typed.
+pub fn after(keys: Str, number: FieldNumber, book: Logbook = Logbook.new()) -> App {
+  var state = nursery(number, book)
+  _ = type_keys(edit state, keys)
+  state
+}
 
 // Returns the keys that move the cursor to this plot from anywhere.
 fn keys_to(name: Str) -> Text {

@@ -5,24 +5,15 @@ import ./field { Field }
 import ./helpers { field_of }
 import ./hint { Hint }
 import ./save { Saves }
-import ./screens { down, frame_after, left, right, type_keys, up }
+import ./screens { down, frame_after, left, nursery, right, screen_after, small_app, type_keys, up }
 
 with Saves = screens.NoFile {}
-
-fn small_app() -> App {
-  screens.app_playing(Game.new(field_of("D#.. .#.. .##. ...D"), 6), par: 4)
-}
 
 // Returns the same field, after a round on it has been closed.
 fn small_practice() -> App {
   var closed = small_app()
   _ = type_keys(edit closed, "wy")
   App { ..small_app(), book: closed.book, is_practice: true }
-}
-
-fn screen_after(keys: Str) -> Text {
-  var state = small_app()
-  type_keys(edit state, keys)
 }
 
 test "the arrows move the cursor, which stops at the edges" {
@@ -45,7 +36,7 @@ test "Enter flies the aimed line, until the battery is flat" {
 }
 
 test "a corner plot is a diagonal by itself, and costs a charge" {
-  var state = App.new(puzzle.deal(:nursery, 1))
+  var state = nursery(1)
   panel = screens.side_panel(type_keys(edit state, "{down}{right}".repeat(4) + "/\r"))
   expect panel.contains("Corner E5 has 1 dry plot.") and panel.contains("corner E5 0 of 1 dry")
   expect panel.contains("11 of 12 passes left")
@@ -297,7 +288,7 @@ test "a small window still says that a round isn't saved" {
 }
 
 test "q's question fits under the longest reveal, whatever the reason" {
-  var state = App.new(puzzle.deal(:nursery, 2))
+  var state = nursery(2)
   won = screens.side_panel(type_keys(edit state, screens.mark_dry("C3 D3 C4 E4 D5") + "wy"))
   failure = each(Failure.all)
   state = App { ..state, save_failure: failure, page: :field(:quit) }
