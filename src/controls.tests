@@ -144,7 +144,7 @@ fn Model.expect_play(self, screen: Str) {
   left = battery - @flown.size
   expect screen.contains("Battery: {left} of {battery} passes left") and screen.count("■") == left
 
-  top = screen.lines().find_where(line => line.contains("Battery")) else panic("there's no battery")
+  (top, _) = screens.panel_corner(screen)
   for direction in Direction.all {
     line = screen.lines()[top + 3 + Int(direction)]
     expect line.trim().ends_with(@reading(direction))

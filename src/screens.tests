@@ -20,9 +20,9 @@ pub const left = "\x1b[D"
 pub const escape = "\x1b"
 
 // Stands in for the save, in tests that are about something else.
-pub data NoFile {}
+data NoFile {}
 
-pub NoFile is Saves {
+NoFile is Saves {
   fn store(self, _book: Logbook) -> Saves.store { :stored }
 
   fn place(self) -> Text { "nowhere" }
@@ -41,13 +41,18 @@ pub fn nursery(number: FieldNumber, book: Logbook = Logbook.new()) -> App {
   App.new(puzzle.deal(:nursery, number), book)
 }
 
-// Types these keys, and returns what's then on the screen. A Session needs no terminal.
-pub fn frame_after(edit state: App, keys: Str) -> Frame {
-  var session = ui.Session.new((80, 24))
-  session.send_keys(keys)
+// Handles what has been sent to the session, which needs no terminal, and draws the screen.
+pub fn render(edit state: App, edit session: ui.Session) -> Frame {
   session.render((edit provider) => with ui.View = edit provider, Saves = NoFile {} {
     view.show(edit state)
   })
+}
+
+// Types these keys, and returns what's then on the screen.
+pub fn frame_after(edit state: App, keys: Str) -> Frame {
+  var session = ui.Session.new((80, 24))
+  session.send_keys(keys)
+  render(edit state, edit session)
 }
 
 pub fn type_keys(edit state: App, keys: Str) -> Text { frame_after(edit state, keys).text() }
@@ -90,11 +95,17 @@ pub fn runs_shown(frame: Frame, palette: ColorSupport) -> List<Run> {
   terminal.frame(0).runs().flat_map(row => row)
 }
 
+// Returns the line and the column where the side panel begins, which is with the battery.
+pub fn panel_corner(screen: Str) -> (Size, Size) {
+  lines = screen.lines()
+  top = lines.find_where(line => line.contains("Battery")) else panic("no battery in {screen}")
+  (top, lines[top].cut_text("Battery").0.size)
+}
+
 // Returns the words to the right of the field and above the keys, as one line.
 pub fn side_panel(screen: Str) -> Text {
   lines = screen.lines()
-  top = lines.find_where(line => line.contains("Battery")) else panic("no battery in {screen}")
-  edge = lines[top].cut_text("Battery").0.size
+  (top, edge) = panel_corner(screen)
   bottom = lines.find_last_where(line => line.contains(" fly ")) else lines.size - 1
   beside = lines[top..bottom].map(
     line => line.pad_end(edge).char_list()[edge..].map(cell => "{cell}").join("")
@@ -128,8 +139,7 @@ pub type Board { cells: List<List<Char>>, letter_xs: List<Int>, number_ys: List<
 
 pub fn Board.on(screen: Str) -> Board {
   lines = screen.lines()
-  top = lines.find_where(line => line.contains("Battery")) else panic("no battery in {screen}")
-  width = lines[top].cut_text("Battery").0.size
+  (top, width) = panel_corner(screen)
   cells =
     lines[top..lines.size - 2].map(line => copy (line + " ".repeat(width)).char_list()[..width])
 

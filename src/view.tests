@@ -4,10 +4,9 @@ import extra/tui { Color, Event, Key, Mods }
 import ./field { Field }
 import ./helpers { field_of }
 import ./hint { Hint }
-import ./save { Saves }
-import ./screens { down, frame_after, left, nursery, right, screen_after, small_app, type_keys, up }
-
-with Saves = screens.NoFile {}
+import ./screens {
+  down, frame_after, left, nursery, render, right, screen_after, small_app, type_keys, up,
+}
 
 // Returns the same field, after a round on it has been closed.
 fn small_practice() -> App {
@@ -125,7 +124,7 @@ fn quits_after(keys: Str, size: (Int, Int) = (80, 24)) -> Bool {
   var state = small_practice(), session = ui.Session.new(size)
   state.fly()
   session.send_keys(keys)
-  _ = session.render((edit provider) => with ui.View = edit provider { show(edit state) })
+  _ = render(edit state, edit session)
   session.has_quit()
 }
 
@@ -261,7 +260,7 @@ test "every key but an answer goes back from the help, the logbook or a question
     var state = copy playing, session = ui.Session.new((80, 24))
     session.send_keys(opener)
     session.send_event(event)
-    _ = session.render((edit provider) => with ui.View = edit provider { show(edit state) })
+    _ = render(edit state, edit session)
     expect state == playing and not session.has_quit()
   }
 }
@@ -277,13 +276,13 @@ test "a key with a modifier doesn't fly or mark" {
 test "a small window is asked to grow, and play waits" {
   var state = small_app(), session = ui.Session.new(each((79, 24), (80, 23), (30, 5)))
   session.send_keys("\r")
-  frame = session.render((edit provider) => with ui.View = edit provider { show(edit state) })
+  frame = render(edit state, edit session)
   expect frame.text().contains("Please make the window") and state == small_app()
 }
 
 test "a small window still says that a round isn't saved" {
   var state = App { ..small_app(), save_failure: :full }, session = ui.Session.new((30, 5))
-  frame = session.render((edit provider) => with ui.View = edit provider { show(edit state) })
+  frame = render(edit state, edit session)
   expect frame.text().contains("Not saved") and frame.text().contains("Please make the window")
 }
 
@@ -300,7 +299,7 @@ test "the drone crosses its line from left to right, and leaves" {
   var state = small_app(), session = ui.Session.new((80, 24)), rows = List<Int?>()
   session.send_keys("{down}{down}/\r")
   for _ in 0..4 {
-    frame = session.render((edit provider) => with ui.View = edit provider { show(edit state) })
+    frame = render(edit state, edit session)
     rows.push(frame.text().lines().find_where(line => line.contains("o+o")))
     session.advance(time_over_plot)
   }
