@@ -191,6 +191,7 @@ pub fn Game.fly(edit self, origin: Plot, direction: Direction) -> Size {
 }
 
 // Marks these plots, as one change to undo. A blocked ditch's plot stays marked dry.
+// allow(slow-guard): it goes through these plots anyway, and a field has at most 64.
 pub fn Game.mark(edit self, plots: [Plot], soil: Soil) {
   require plots.all(plot => grid.is_inside(@survey.side, plot))
   claim @survey == old @survey and @is_watered == old @is_watered
