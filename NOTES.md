@@ -31,6 +31,7 @@
 
 ### The field
 - Patches may merge.
+- A new field, or one that I practice, starts with a full battery.
 - A corner plot is a diagonal by itself, and can be flown like any other.
 - Undo takes back marks, and never a pass.
 - Only a win is compared with par. Its second and third stars don't depend on each other.
@@ -41,6 +42,7 @@
   Dropping the round that I'm playing also puts its hint away.
 - A hint follows a supposition for at most two steps. No field needs more than that with the passes
   that the hints suggest.
+- Having a hint mark for me only makes a mark right, or clears a wrong one.
 - A hint may suggest a line even if the other totals already give that line's.
 - A hint that says to guess also says why, and adds that every total must agree and every dry plot
   join a ditch.
@@ -49,6 +51,7 @@
 ### Rounds and the logbook
 - A round is kept even if its only mark is then undone. Only a pass, a mark, a hint, a watering or an
   undo that takes something back changes a round, so resuming one doesn't move it up the logbook.
+- Runs of wins follow the order of watering.
 - d on a closed round says that it can't be dropped. After a drop, the choice moves to the round that
   was below, or else to the one above.
 - `--field` without `--level` means a nursery field.

@@ -1,43 +1,69 @@
 # Passes Over the Paddy
 
-A deduction game for the terminal. Some plots of a rice field have dried out, in patches that spread
-from blocked ditches. Your drone can fly a whole row, column or diagonal, but reports only how many
-dry plots it crossed, and its battery is small. Mark the plots that you think are dry, watch each
-total agree (✓) or clash (!), and have the farmer water them.
+This is a deduction game for the terminal. Some plots of a rice field have dried out, and you have to
+find them so that the farmer can water them. Your drone can fly along a whole row, column or
+diagonal, but it reports only how many dry plots it crossed, and its battery is small.
 
-```
-      A   B   C   D   E   F               Battery: 6 of 14 passes left
-    ╭───┬───┬─│─┬───┬───┬───╮             ■■■■■■········
-  1 │ ~ │ ~ │   │ ◆ │   │ ◆ │
-    ├───┼───┼─│─┼───┼───┼───┤               ─ row 5          0 of 1 dry
-  2 │ ~ │ ~ │ x │ x │ x │ x │ 4✓          ▸ │ column C       1 of 2 dry
-    ├───┼───┼─│─┼───┼───┼───┤               ╲ diagonal A3-D6 not flown
-  3 │ ~ │ ~ │   │   │   │   │ 3             ╱ diagonal B6-F2 not flown
-    ├───┼───┼─│─┼───┼───┼───┤
-  4 │ ~ │ ~ │   │   │   │   │ 2           Suppose C5 were dry. Row 5 would make
-    ├───┼───┼─│─┼───┼───┼───┤             D5, E5 and F5 wet. Column C would make
-  5 │ ~ │ ~ │[ ]│   │   │   │ 1           C1, C3 and C4 wet. Then a dry plot
-    ├───┼───┼─│─┼───┼───┼───┤             would be cut off from every blocked
-  6 │ ~ │ ~ │ ~ │ ~ │ ~ │ ~ │ 0✓          ditch. So C5 must be wet. Press h to
-    ╰───┴───┴─│─┴───┴───┴───╯             mark.
-      0✓  0✓  2
-```
+## How to play
+The game needs a terminal of at least 80 by 24. A round goes like this.
 
-A plot with a blocked ditch (◆) is dry, and every dry plot is joined to one through dry plots that
-share a side.
+1. **Look at the blocked ditches (◆).** Their plots are dry, and are always marked so. Every other
+   dry plot is joined to one of them through dry plots that share a side.
+2. **Fly passes.** Aim the drone along a line and press Enter, which uses one charge. The line's
+   total appears at its end.
+3. **Mark the plots that you think are dry.** A total agrees (✓) when that many plots on its line are
+   marked dry. It clashes (!) when more are, or when too few are left blank to reach it. You can mark
+   plots wet too, but you don't have to.
+4. **Water the field.** The farmer waters the plots that you marked dry, and the true field is shown.
+   You win if you marked all the dry plots and no others.
 
-## Playing
-It needs a terminal of at least 80 by 24.
+A win earns a star, another for flying no more passes than par, and another for taking no hints. Par
+is the number of passes that following the hints would take, and the battery has three to five more.
+That's always enough, but passes that are chosen badly can leave you guessing.
+
+### A first round
+Build the game, and start field 2 of the easiest level. This example has a save of its own, so it
+leaves your logbook alone. Remove tmp/example before you play it a second time.
 
     stet build
-    tmp/main                              # your latest open round, or a new 5 by 5 field
-    tmp/main --level valley               # a field that isn't in your logbook
-    tmp/main --level terrace --field 12   # the field above
+    tmp/main --level nursery --field 2 --save tmp/example
 
-The levels are nursery (5 by 5), terrace, valley and delta (8 by 8). Par is the number of passes
-that following the hints would take. Two numbers can happen to deal the same field, and still count
-as separate fields.
+The field starts blank but for a blocked ditch at D4. The cursor is on A1, and the drone is aimed
+along row 1.
 
+| Press | What happens |
+|-|-|
+| Enter, and then Down Enter four times | You fly rows 1 to 5, which have 0, 0, 2, 3 and 1 dry plots. |
+| `\|` Enter, and then Right Enter three times | You fly columns A to D, which have 0, 0, 2 and 3. Rows 1 and 2 and columns A and B are all wet. |
+| `x` | You mark D5 dry, since column D needs all three plots that it has left. |
+| Up Right `x` Left Left `x` | You mark E4 and C4, since row 4 needs all three of its plots too. |
+
+The screen now shows this.
+
+```
+      A   B   C   D   E                   Battery: 3 of 12 passes left
+    ╭───┬───┬─│─┬───┬───╮                 ■■■·········
+  1 │   │   │   │   │   │ 0✓
+    ├───┼───┼─│─┼───┼───┤                   ─ row 4          3 of 3 dry ✓
+  2 │   │   │   │   │   │ 0✓              ▸ │ column C       1 of 2 dry
+    ├───┼───┼─│─┼───┼───┤                   ╲ diagonal A2-D5 not flown
+  3 │   │   │   │   │   │ 2                 ╱ diagonal B5-E2 not flown
+    ├───┼───┼─│─┼───┼───┤
+  4 │   │   │[x]│ ◆ │ x │ 3✓
+    ├───┼───┼─│─┼───┼───┤
+  5 │   │   │   │ x │   │ 1✓
+    ╰───┴───┴─│─┴───┴───╯
+      0✓  0✓  2   3
+```
+
+| Press | What happens |
+|-|-|
+| Up `x` | You mark C3, since column C needs one more, and row 5 already has its one. |
+| Right `x` | You mark D3, the last of column D. Every total now agrees. |
+| `w` `y` | The farmer waters the field, and the game says "A perfect survey!" with three stars. |
+| `q` | The game ends. |
+
+### The keys
 | Key | What it does |
 |-|-|
 | Arrows | Move the cursor |
@@ -52,20 +78,29 @@ as separate fields.
 | `d` | In the logbook, drop the chosen round if it's open |
 | `n`, `?`, `q` | New field, help, quit |
 
+### Choosing a field
+    tmp/main                              # your latest open round, or a new 5 by 5 field
+    tmp/main --level valley               # a field that you haven't played
+    tmp/main --level terrace --field 12   # that field, or your round on it
+
+The levels are nursery (5 by 5), terrace, valley and delta (8 by 8). Two numbers can happen to deal
+the same field, and they still count as separate fields.
+
 ## Your rounds
 A round is saved at every change, from its first pass, mark, hint or watering, so you can quit or
-start another field at any time. Come back to it by `--level` and `--field`, or from the logbook.
+start another field at any time. Come back to it by `--level` and `--field`, or from the logbook,
+which lists the rounds and has each level's wins, stars and runs of wins.
 
-Watering closes a round for good. A win earns a star, another for no more passes than par, and
-another for no hints. Playing a closed field again is practice, which earns nothing and isn't kept.
-The logbook has each level's wins, stars and runs of wins, and lists the rounds.
+Watering closes a round for good. Playing a closed field again is practice, which earns nothing and
+isn't kept.
 
 To be rid of an open round, choose it in the logbook and press `d`, then `y`. It leaves the list,
-loses its marks, and is neither a win nor a loss. You can still play that field by its number, and
-it's listed again from your next pass, mark, hint or watering there. Any passes that you flew and
-hints that you took still count, so dropping a round doesn't recharge the battery. The question says
-so if the round has either.
+loses its marks and undo history, and is neither a win nor a loss. You can still play that field by
+its number, and it's listed again from your next pass, mark, hint or watering there. Any passes that
+you flew and hints that you took still count, so dropping a round doesn't recharge the battery. The
+question says so if the round has either.
 
+## The save, and what can go wrong with it
 The save is `~/.local/share/paddy/save`, or the file that you name with `--save PATH`. The game makes
 its folder, and an empty file beside it whose name ends in `.lock`. If you remove them in play, the
 next change makes them again and saves all your rounds. If the save can't be read, is damaged or is
@@ -83,102 +118,69 @@ terminal. If that fails too, it says on standard error that your latest play was
 reason and the path. The exit code is the same either way.
 
 ## What's proved
-The proofs are about what the game knows and keeps. How that's worded and drawn is only tested,
-except where noted. They don't rule out a crash.
+The proofs are about what the game knows and keeps, and they don't rule out a crash. Except for the
+board's secrecy, how anything is worded and drawn is only tested.
 
-**Fields**
-- Every dry plot is joined to a blocked ditch.
-- Every field has a set of passes whose totals leave only one answer. A fresh round lets you buy
-  them all, with three to five charges to spare.
+**Every field is fair.** Each dry plot is joined to a blocked ditch. Some set of passes leaves only
+one answer, and a fresh round can buy them all with three to five charges to spare.
 
-**Play**
-- A pass's total is the exact number of dry plots on its line, from edge to edge.
-- Until you choose a field by `n` or from the logbook, no key changes the field, gives back a charge
-  or a hint, or lets you play on after watering.
-- A new field, or one that you practice, starts with a full battery.
-- Only Enter spends a charge, and it buys the aimed line as long as that's new, there's charge and
-  the field isn't watered. The battery is never overdrawn, and no line is paid for twice, from
-  whichever plot it's aimed.
-- A total agrees when that many plots on its line are marked dry. It clashes when more are, or when
-  too few are left blank to reach it. Right marks never clash.
-- A blocked ditch's plot is always marked dry.
-- The field is watered only when you answer y. The plots that are watered are those marked dry, and
-  you win exactly when they're the dry ones.
+**Play is honest.** Each total is exact, and agrees or clashes as described above. Only Enter spends a
+charge, the battery is never overdrawn, and no line is paid for twice. Until you choose another
+field, no key changes this one, gives back a charge or a hint, or lets you play on after watering.
+The field is watered only when you answer y, and you win exactly when you marked the dry plots.
 
-**Kept rounds**
-- After every key, the round is kept as it stands, unless it's practice or you haven't touched it.
-- After every change to the logbook, either the game was told that saving worked, or it has
-  "Not saved" to show.
-- `q` warns of unsaved play only if it has just tried to save it. However the screen is then left, the
-  game tries once more if "Not saved" stands, and not otherwise. If it still stands, the game writes
-  a line to standard error. That each signal gets that far, and what the line says, are only tested.
-- A save that the game wrote reads back as the same logbook, as long as its bytes are intact.
-- An open round comes back exactly, with its passes, battery, marks, undo history and count of
-  hints, as long as its number still deals the same field.
-- Whatever a save holds, a round that's resumed from it has exact totals and a battery that isn't
-  overdrawn.
-- No key changes a closed round, or any round but the one that's being played or dropped. Closed
-  rounds stay in the order of watering, and a field that has one is always practice.
-- Dropping an open round takes it off the list, and throws away its marks and undo history. It
-  changes no other round, nor their order, nor any level's counts, stars or runs.
-- A dropped round stays off the list until you fly, mark, take a hint or water on its field.
-- A round that has a mark or has been watered is listed, even if it was once dropped. That a pass or
-  a hint alone lists a round is only tested.
-- No key lowers the number of passes or hints that's kept for any field, even by dropping its round.
-- A win earns a star, another for no more passes than par, and another if no hints were counted.
-  That each hint is counted is only tested.
-- Each level's counts, stars and runs are those of the logbook's rounds.
-- `n` chooses a field that's neither listed nor dropped, as long as the level has one.
+**Hints are right.** What a hint says of plots, marks and the battery is true of every field that
+fits your passes, for as long as it's showing, and its argument is valid step by step. A pass that it
+suggests can be bought, and no other new line crosses more of the plots that it can't settle. It says
+to guess only if the battery is flat or no new line crosses those plots. Your passes may even then
+leave only one answer, by a longer argument than a hint can follow.
 
-**Hints**
-- When a hint says that plots are dry or wet, that marks are wrong or that you're ready to water,
-  that's true of every field that fits the passes you've bought, whatever you've marked.
-- Its argument is valid in the order that it's given. It starts from the ditches and from marks of
-  yours that must be right, and each step needs only one bought total or the rule about ditches.
-- A pass that it suggests is one that you can buy, and no other new line crosses more of the plots
-  that it can't settle.
-- When it says to guess, it's right that the battery is flat, or that no new line crosses those
-  plots. Your passes may still leave only one answer, by a longer argument than a hint can follow.
-- For as long as a hint is showing, what it says of plots and of the battery stays true, and its pass
-  can still be bought. Having it mark for you only makes a mark right, or clears a wrong one.
-- Choosing a hint always ends.
+**The field stays secret.** Until you water, the board's symbols and colors and the saved round would
+be the same for any other field with the same par, ditches and bought totals. So would the marks,
+hint and message that a key leaves you with, unless it waters the field or chooses one.
 
-**Secrecy**
-- Until you water, the board's symbols and colors and the saved round give nothing away. They'd be
-  the same for any other hidden field with the same par, ditches and bought totals.
-- So would the marks, hint and message that a key leaves you with, unless that key waters the field
-  or chooses one.
+**Rounds are kept.** After every key, the logbook has your round as it stands, unless it's practice or
+you haven't touched it. A save that the game wrote reads back the same, as long as its bytes are
+intact, and an open round comes back exactly, as long as its number still deals the same field.
+Whatever a save holds, a resumed round has exact totals and a battery that isn't overdrawn.
+
+**A failed save isn't hidden.** After every change to the logbook, either the game was told that
+saving worked, or it has "Not saved" to show. While that stands, `q` tries to save before it warns,
+and the game tries once more as it ends. If that fails, it writes a line to standard error.
+
+**The logbook adds up.** Stars follow the rule above, by the hints that were counted, and each level's
+counts, stars and runs are those of its rounds. No key changes a closed round or any round but the
+one that's being played or dropped, or lowers the passes or hints that are kept for a field. A drop
+changes no other round, nor their order, nor any level's tally, and lasts until you play that field
+again. `n` chooses a field that's neither listed nor dropped, as long as the level has one.
 
 ## What's only tested
-- That following the hints from the start wins, in par, and that after any other start it leads to a
-  win or a flat battery, having marked all that the solver can deduce.
-- That a hint's words say what its argument does. A test checks each sentence by its own reasoning.
-- That each total on the board is exact, and stands at the end of its own line. A test reads them off
-  the screen, for every line of every size of field.
-- The keys for moving and marking, undo, the side panel and the reveal, which are compared with a
-  plain model of play. The other wording and drawing have examples.
-- The file itself: that a kill or a power cut loses nothing that was shown, that a damaged or
-  unreadable save is refused and left alone, and that a second game is kept out. Most of these tests
-  run the whole game on a simulated machine.
-- That a removed folder or lock is made again, that no save overwrites another game's rounds, that a
-  path is either saved to or refused, and that each kind of failure is given its own reason.
-- Which round the game starts on, that each number goes on dealing the same field, and that a save
-  from before rounds could be dropped still loads.
-- The logbook's page and its keys, where the choice goes after a drop, the stars in the reveal, the
-  warnings, and that "Not saved" is drawn.
-- Speed. With 5,000 open rounds of 22 passes and 100 marks each, starting took 0.07 s, and a pass
-  0.01 s with its save.
-- That no symbol is lost in its background, even on a terminal with 16 colors.
-- That the rest of the screen, outside the board, doesn't give the field away.
-- That dealing ends. It draws fields until one suits the level, which took under 0.2 s for each of
-  4,000 that were timed.
-- That the proofs mean the right thing by a line, a neighbor and a patch. A plain search that shares
-  no code with the solver also checks that small fields have one answer.
+- **Hints.** Tests check that following the hints from the start wins in par, and that after any
+  other start it leads to a win or a flat battery, having marked all that the solver can deduce. They
+  check that each hint is counted, and that its words say what its argument does.
+- **The screen.** Tests read each total off the board, for every line of every size of field. They
+  compare the keys for moving, marking and undo, the side panel and the reveal with a plain model of
+  play. They check that nothing outside the board gives the field away, and that no symbol is lost in
+  its background, even with 16 colors. The logbook's page and keys, the stars in the reveal, the
+  warnings, "Not saved" and the other wording have examples, and so does the first round above.
+- **The file.** Tests check that a kill or a power cut loses nothing that was shown, that a damaged or
+  unreadable save is left alone, and that a second game is kept out and never has its rounds
+  overwritten. They check that a removed folder or lock is made again, that a path is either saved to
+  or refused, that each signal reaches the last try, and that each failure is given its own reason.
+  Most of them run the whole game on a simulated machine.
+- **Rounds.** Tests check which round the game starts on, that a pass or a hint alone lists a round,
+  that each number goes on dealing the same field, and that a save from before rounds could be
+  dropped still loads.
+- **The proofs' terms.** Tests check that the proofs mean the right thing by a line, a neighbor and a
+  patch. A plain search that shares no code with the solver checks that small fields have one answer.
+- **Speed.** Dealing draws fields until one suits the level, and isn't proved to end. It took under
+  0.2 s for each of 4,000 fields. With 5,000 open rounds of 22 passes and 100 marks each, starting
+  took 0.07 s, and a pass took 0.01 s with its save.
 
 ## What's checked in other ways
 - The compiler keeps the true field private. The limits in package.stet stop the modules that choose
-  hints and draw the screen from directly calling what flies, waters or deals. They don't stop app
-  and controls, which handle the keys and list them at the bottom of the screen.
+  hints and draw the screen from directly calling what flies, waters or deals. They don't stop app,
+  controls and autosave, which handle the keys.
 - A save is checked as it's read, by a checksum and against each level's limits. It holds no totals,
   which are measured again. Someone who edits a save and mends its checksum can still claim a win or
   change a listed par, since checking those would mean dealing every field.
@@ -195,5 +197,11 @@ except where noted. They don't rule out a crash.
 | logic, solver, surveyor | Deduction, and choosing passes without peeking |
 | puzzle, hint | Dealing fair fields, and choosing hints |
 | moves, logbook | What's kept of a round, and what the rounds add up to |
-| save_format, save | The save's bytes, and its file |
-| app, controls, view, board, help, logbook_page, words, explain, main | The interface |
+| save_format, save, save_path, save_lock | The save's bytes, and writing, vetting and locking its file |
+| main, app, page | Starting and ending, the interface's state, and its pages and questions |
+| controls, autosave, secrecy | What each key does, when that's saved, and the proof that it hides the field |
+| view, board, help, logbook_page, legend, words, explain | What the screen shows and says |
+
+A module's tests are beside it. Those in resuming, dropping, quitting, save, save_path and save_lock
+run the whole game on a simulated machine. The helpers that tests share are in helpers, screens,
+machine and obstacles, and the scripts in test/ run the built program.

@@ -115,6 +115,29 @@ test "the right marks win" {
   expect screen_after("{right}x{down}x{down}x{right}xwy").contains("A perfect survey!")
 }
 
+test "the first round in README.md shows its picture, and wins three stars" {
+  var state = nursery(2)
+  passes = "\r" + "{down}\r".repeat(4) + "|\r" + "{right}\r".repeat(3)
+  expect screens.rows(type_keys(edit state, passes + "x{up}{right}x{left}{left}x"))[1..14] == [
+    "A B C D E Battery: 3 of 12 passes left",
+    "╭───┬───┬─│─┬───┬───╮ ■■■·········",
+    "1 │ │ │ │ │ │ 0✓",
+    "├───┼───┼─│─┼───┼───┤ ─ row 4 3 of 3 dry ✓",
+    "2 │ │ │ │ │ │ 0✓ ▸ │ column C 1 of 2 dry",
+    "├───┼───┼─│─┼───┼───┤ \u{2572} diagonal A2-D5 not flown",
+    "3 │ │ │ │ │ │ 2 \u{2571} diagonal B5-E2 not flown",
+    "├───┼───┼─│─┼───┼───┤",
+    "4 │ │ │[x]│ ◆ │ x │ 3✓",
+    "├───┼───┼─│─┼───┼───┤",
+    "5 │ │ │ │ x │ │ 1✓",
+    "╰───┴───┴─│─┴───┴───╯",
+    "0✓ 0✓ 2 3",
+  ]
+
+  harvest = screens.side_panel(type_keys(edit state, "{up}x{right}xwy"))
+  expect harvest.contains("A perfect survey! ★★★ 3 stars")
+}
+
 test "quitting asks first if passes would be lost" {
   var state = small_practice()
   expect type_keys(edit state, "\rq").contains("Quit, and leave")
