@@ -14,11 +14,11 @@
 8. Until I water, the game tells me nothing of the field but its level, number, par and ditches, and
    the totals that I've bought. Nor does the save.
 9. However the game stops, I come back to exactly the rounds that I left, unless the screen said
-   "Not saved". No charge, hint or watering is given back, and a dropped round stays off the list
-   until my next pass, mark, hint or watering on its field. If the screen did say so, quitting saves
-   all but practice if it can, and otherwise says that it couldn't and why. Only a kill prevents
-   that. With nothing unsaved, quitting writes nothing, so a save that was removed after my last
-   change isn't made again.
+   "Not saved". So no charge, hint or watering is given back, and a dropped round stays off the list
+   until my next pass, mark, hint or watering on its field. While the screen does say "Not saved",
+   every way of quitting but an outright kill saves all but practice if it can, and otherwise says
+   that it couldn't and why. With nothing unsaved, quitting writes nothing, so a save that was
+   removed after my last change isn't made again.
 10. A closed round's result never changes. Playing or dropping one round changes no other, nor the
     order of the others, and dropping it gives back no charge or hint.
 11. The logbook's counts, stars and runs are exactly those of the rounds that it lists, and a drop

@@ -19,7 +19,7 @@ test "no two totals overlap, and each is on the board" {
 
 fn plot_in(place: Place) -> Plot { place.row * 8 + place.column }
 
-// Returns what should be shown for a line, by the rules in NOTES.md.
+// Returns what should be shown for a line, by the rules in README.md.
 fn total_for(line: Line, paddy: Field, marks: [Soil]) -> Total {
   places = screens.places(paddy.side).filter(place => line.plots.has(plot_in(place)))
   count = paddy.dry.count(plot => line.plots.has(plot))
